@@ -1,0 +1,21 @@
+# Notes
+
+## Open questions
+- **Which way does a forty-footer in an odd bay point?** The message can't say. It's an error, and
+  the container is taken to claim its own bay and the odd bay on each side, so no clash is missed.
+- **May two half-height containers share a cell?** Heights aren't read, so they're a clash.
+- **Where does the deck begin?** A message has no ship's profile. Ships start at tier 72, 80 or 82,
+  so tiers from 70 up are drawn on deck. This changes no check.
+- **Does this match SMDG's manual?** It wasn't among the given files, and nor was a real message. The
+  segment layouts come from general knowledge of the format.
+
+## Rules that must always hold
+1. A forty-footer that shares a row and tier with a twenty-footer in either adjoining bay is always
+   reported, naming both. So are any other two containers that claim the same space.
+2. Containers that don't claim the same space are never reported as a clash.
+3. An escaped delimiter never splits a field.
+4. No container silently drops out: each is in the list once, however damaged its details are.
+5. A container is drawn where it's stowed, and a forty-footer in both bays that it fills.
+6. A message that was cut short, or has any other error, never passes as valid.
+
+## Other rules
