@@ -12,6 +12,9 @@ pub fn Segment.field(self, element: Size, component: Size = 0) -> Str {
 
 pub fn Segment.tag(self) -> Str { @field(0) }
 
+// Shows the segment to a person, with the usual delimiters and no release characters.
+pub fn Segment.display(self) -> Text { @elements.map(components => components.join(":")).join("+") }
+
 data Delimiters {
   component: u8 = ':',
   element: u8 = '+',
