@@ -23,3 +23,5 @@
   delimiter. Blanks between segments are ignored. A space as UNA's release character means none.
 - A field that isn't UTF-8 is read as Latin-1.
 - A last segment with no terminator is an error, and is still read.
+- Anything in an even bay claims both odd bays beside it, even a twenty-footer, which is an error
+  there. A container of unknown length in an odd bay claims only that bay.

@@ -1,0 +1,65 @@
+// The ship's geometry: positions, lengths, and the spaces that a container takes up.
+
+pub type Bay = Int where 1 <= it <= 999
+pub type Row = Int where 0 <= it <= 99
+pub type Tier = Int where 0 <= it <= 99
+
+// A stowage position. One in an odd bay is also called a space: room for one twenty-footer.
+pub data Cell { bay: Bay, row: Row, tier: Tier }
+
+Cell is Ordered
+
+// Reads the ISO form, BBBRRTT.
+pub fn Cell.parse(text: Str) -> Cell? {
+  if text.size != 7 { return none }
+  digits = try text.parse_digits(10)
+  Cell { bay: try Bay.of(digits / 10_000), row: digits / 100 % 100, tier: digits % 100 }
+}
+
+pub fn Cell.code(self) -> Text { "{@bay.zero_pad(3)}{@row.zero_pad(2)}{@tier.zero_pad(2)}" }
+
+pub table Length | label: Str | is_long: Bool {
+  twenty         | "20 ft"    | false
+  forty          | "40 ft"    | true
+  forty_five     | "45 ft"    | true
+  unknown        | "? ft"     | false
+}
+
+// An ISO 6346 size-type code, such as 22G1, begins with the length.
+pub fn Length.from_size_type(code: Str) -> Length {
+  match code.get(0) {
+    some('2') => :twenty
+    some('4') => :forty
+    some('L') => :forty_five
+    else => :unknown
+  }
+}
+
+pub fn Length.is_wrong_for(self, bay: Bay) -> Bool {
+  self != :unknown and @is_long != (bay % 2 == 0)
+}
+
+// An even bay is the odd bays on both sides, whatever is stowed there. A long container in an odd
+// bay may stick out either way, so it claims both neighbors.
+pub fn spaces(cell: Cell, length: Length) -> List<Cell> {
+  claim every space: Cell { result.has(space) == fills(cell, length, space) }
+  claim every i in 0..result.size, j in 0..i { result[j].bay < result[i].bay }
+
+  is_odd = cell.bay % 2 == 1
+  if is_odd and not length.is_long { return [cell] }
+
+  step = if is_odd { 2 } else { 1 }
+  var taken = List<Cell>()
+  if Bay.of(cell.bay - step) is some(bay) { taken.push(Cell { ..cell, bay }) }
+  if is_odd { taken.push(cell) }
+  if Bay.of(cell.bay + step) is some(bay) { taken.push(Cell { ..cell, bay }) }
+  taken
+}
+
+pub spec fn fills(cell: Cell, length: Length, space: Cell) -> Bool {
+  reach = if length is :forty | :forty_five { 2 } else { 1 }
+  space.row == cell.row
+    and space.tier == cell.tier
+    and space.bay % 2 == 1
+    and cell.bay - reach <= space.bay <= cell.bay + reach
+}
