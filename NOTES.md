@@ -25,3 +25,5 @@
 - A last segment with no terminator is an error, and is still read.
 - Anything in an even bay claims both odd bays beside it, even a twenty-footer, which is an error
   there. A container of unknown length in an odd bay claims only that bay.
+- A verified gross mass is used in place of a declared weight. Weights are rounded to kilograms, and
+  a comma in one is a decimal mark.
