@@ -27,3 +27,8 @@
   there. A container of unknown length in an odd bay claims only that bay.
 - A verified gross mass is used in place of a declared weight. Weights are rounded to kilograms, and
   a comma in one is a decimal mark.
+- Each message is its own plan, and containers in different messages never clash. Segments outside
+  any message are an error, and join the message before them, or else the first.
+- A six-digit position is read as BBRRTT, with a warning. One whose format code isn't 5 (ISO) is read
+  as ISO if it can be, also with a warning.
+- Several EQDs after one LOC+147 all have that position, and the first has its weight.

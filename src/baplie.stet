@@ -1,0 +1,190 @@
+// Reads BAPLIE 2.2 segments into stowage plans. A broken envelope doesn't stop it.
+import ./cells { Cell }
+import ./containers { Container }
+import ./edifact { Segment }
+import ./findings { Findings }
+import ./weights
+
+// One message. `unread` counts the segments that are left out, by tag.
+pub data Plan {
+  heading: Heading = Heading {},
+  containers: List<Container> = [],
+  unread: Map<Text, Int> = Map(),
+}
+
+pub data Heading {
+  reference: Text? = none,
+  vessel: Text = "",
+  voyage: Text = "",
+  departure_port: Text = "",
+  next_port: Text = "",
+}
+
+// What a LOC+147 and the segments after it say about the equipment that's stowed there.
+data Stowage { position: Text, cell: Cell?, kilograms: Int?, load_port: Text, discharge_port: Text }
+
+type Role =
+  | message_header
+  | envelope
+  | transport
+  | departure_port
+  | next_port
+  | position
+  | weight
+  | load_port
+  | discharge_port
+  | equipment
+  | unread
+  | foreign
+
+table role_of(tag: Str, qualifier: Str) -> Role {
+  "UNH"                                     | _             => :message_header
+  "UNB" or "UNT" or "UNZ"                   | _             => :envelope
+  "TDT"                                     | _             => :transport
+  "LOC"                                     | "5"           => :departure_port
+  "LOC"                                     | "61"          => :next_port
+  "LOC"                                     | "147"         => :position
+  "LOC"                                     | "9"           => :load_port
+  "LOC"                                     | "11"          => :discharge_port
+  "MEA"                                     | "WT" or "VGM" => :weight
+  "EQD" or "EQA"                            | _             => :equipment
+  "BGM" or "DTM" or "RFF" or "FTX" or "NAD" | _             => :unread
+  "GID" or "GDS" or "DIM" or "TMP" or "RNG" | _             => :unread
+  "DGS" or "LOC" or "MEA"                   | _             => :unread
+  _                                         | _             => :foreign
+}
+
+fn role(segment: Segment) -> Role { role_of(segment.tag(), segment.field(1)) }
+
+// Segments outside a message join the one before them, or else the first one.
+pub fn read_plans(segments: [Segment], edit findings: Findings) -> List<Plan> {
+  // Each EQD or EQA becomes exactly one container, with its number, and nothing else does.
+  claim equipment_read(result) == equipment_sent(segments)
+
+  var plans = List<Plan>(), plan = Plan {}, stowage: Stowage? = none
+  for at, segment in segments {
+    invariant equipment_read(plans) + identities(plan.containers) == equipment_sent(segments[..at])
+
+    match role(segment) {
+      :message_header => {
+        if plan.heading.reference is not none { plans.push(replace(edit plan, Plan {})) }
+        plan.heading.reference = segment.field(1)
+        stowage = none
+      }
+      :envelope => stowage = none
+      :transport => plan.heading.read_transport(segment)
+      :departure_port => plan.heading.departure_port = segment.field(2)
+      :next_port => plan.heading.next_port = segment.field(2)
+      :position => stowage = read_stowage(segment, segments[at + 1..], edit findings)
+      :weight | :load_port | :discharge_port => if stowage is none {
+        findings.error(segment.number, "{excerpt(segment)} has no position (LOC+147) before it")
+      }
+      :equipment => plan.containers.push(read_equipment(segment, edit stowage, edit findings))
+      :unread => plan.unread.increment(unread_label(segment))
+      :foreign => findings.error(segment.number, "{excerpt(segment)} isn't a BAPLIE 2.2 segment")
+    }
+  }
+
+  if plan.heading.reference is not none or not plan.containers.is_empty() { plans.push(plan) }
+  plans
+}
+
+spec data Identity { segment: Int, number: Text }
+
+spec fn equipment_sent(segments: [Segment]) -> [Identity] {
+  segments
+    .filter(segment => segment.tag() == "EQD" or segment.tag() == "EQA")
+    .map(segment => Identity { segment: segment.number, number: segment.field(2) })
+}
+
+spec fn equipment_read(plans: [Plan]) -> [Identity] {
+  plans.flat_map(plan => identities(plan.containers))
+}
+
+spec fn identities(listed: [Container]) -> [Identity] {
+  listed.map(container => Identity { segment: container.segment, number: container.number })
+}
+
+fn Heading.read_transport(edit self, segment: Segment) {
+  (call_sign, name) = (segment.field(8), segment.field(8, 3))
+  @vessel = if name.is_empty() { call_sign } else { name }
+  @voyage = segment.field(2)
+}
+
+fn read_stowage(location: Segment, following: [Segment], edit findings: Findings) -> Stowage {
+  end = following.find_where(segment => role(segment) is :position | :message_header | :envelope)
+  group = following[..end else following.size]
+  position = location.field(2)
+  cell = read_cell(location, edit findings)
+  if not group.any(segment => segment.tag() == "EQD") {
+    findings.error(location.number, "position \"{position}\" has no equipment (EQD)")
+  }
+
+  measurements = group.filter(segment => role(segment) == :weight)
+  if measurements.is_empty() {
+    findings.error(location.number, "position \"{position}\" has no weight (MEA+WT or MEA+VGM)")
+  }
+
+  Stowage {
+    position,
+    cell,
+    kilograms: weights.read_kilograms(measurements, edit findings),
+    load_port: port_in(group, :load_port),
+    discharge_port: port_in(group, :discharge_port),
+  }
+}
+
+// Some senders drop the bay's first zero. Placing those containers lets their clashes be found.
+fn read_cell(location: Segment, edit findings: Findings) -> Cell? {
+  (position, format) = (location.field(2), location.field(2, 2))
+  cell = (Cell.parse(position) else Cell.parse("0{position}")) else {
+    findings.error(location.number, "position \"{position}\" isn't a bay, row and tier (BBBRRTT)")
+    return none
+  }
+
+  if position != cell.code() or format is not "" | "5" {
+    findings.warning(location.number, "{excerpt(location)} is read as ISO position {cell.code()}")
+  }
+
+  cell
+}
+
+fn port_in(group: [Segment], wanted: Role) -> Text {
+  location = group.first_where(segment => role(segment) == wanted) else return ""
+  location.field(2)
+}
+
+fn read_equipment(segment: Segment, edit stowage: Stowage?, edit findings: Findings) -> Container {
+  var container = Container {
+    segment: segment.number,
+    number: segment.field(2),
+    kind: segment.field(1),
+    is_attached: segment.tag() == "EQA",
+    size_type: segment.field(3),
+  }
+
+  if edit stowage is some(place) {
+    container.position = place.position
+    container.cell = place.cell
+    container.load_port = place.load_port
+    container.discharge_port = place.discharge_port
+
+    // The weight is for the whole position, so only its first EQD gets it.
+    if not container.is_attached { container.kilograms = place.kilograms.take() }
+  } else {
+    findings.error(segment.number, "{container.name()} has no position (LOC+147) before it")
+  }
+
+  container
+}
+
+fn unread_label(segment: Segment) -> Text {
+  if segment.tag() is "LOC" | "MEA" { "{segment.tag()}+{segment.field(1)}" } else { segment.tag() }
+}
+
+// A file that isn't EDIFACT may be one huge segment, so this quotes only a line's worth.
+fn excerpt(segment: Segment) -> Text {
+  whole = segment.display()
+  start = whole.first_bytes(60)
+  if start.size < whole.size { "\"{start}...\"" } else { "\"{whole}\"" }
+}
