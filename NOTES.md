@@ -32,3 +32,5 @@
 - A six-digit position is read as BBRRTT, with a warning. One whose format code isn't 5 (ISO) is read
   as ISO if it can be, also with a warning.
 - Several EQDs after one LOC+147 all have that position, and the first has its weight.
+- Container numbers are compared without their spaces or case. Only equipment of kind CN has its
+  number checked.

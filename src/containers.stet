@@ -1,5 +1,6 @@
-// A container as the message describes it.
+// A container as the message describes it, and the checks on that description.
 import ./cells { Cell, Length }
+import ./findings { Findings }
 
 // Any piece of equipment: there's one for each EQD or EQA segment, whatever is wrong with it.
 pub data Container {
@@ -19,4 +20,68 @@ pub fn Container.length(self) -> Length { Length.from_size_type(@size_type) }
 
 pub fn Container.name(self) -> Text {
   if @number.is_blank() { "(unnumbered, segment {@segment})" } else { @number }
+}
+
+pub fn check(containers: [Container], edit findings: Findings) {
+  var first_segments = Map<Text, Int>()
+  for container in containers {
+    if not container.is_attached { container.check_length(edit findings) }
+
+    // Other equipment has free-form references, and breakbulk repeats its own in each cell it
+    // takes.
+    if container.kind != "CN" { continue }
+
+    (segment, number) = (container.segment, container.number.replace(" ", "").upper_ascii())
+    if number.is_empty() {
+      findings.warning(segment, "the container has no number")
+      continue
+    }
+
+    if number_fault(number) is some(fault) {
+      findings.warning(segment, "{container.name()} {fault}")
+    }
+
+    if first_segments.get(number) is some(first) {
+      findings.error(segment, "{container.name()} is already in the plan, at segment {first}")
+    } else {
+      first_segments[number] = segment
+    }
+  }
+}
+
+fn Container.check_length(self, edit findings: Findings) {
+  length = @length()
+  if length == :unknown and @kind == "CN" {
+    findings.warning(
+      @segment,
+      "{@name()} has size-type \"{@size_type}\", which isn't 20, 40 or 45 ft",
+    )
+  }
+
+  if @cell is some(cell) and length.is_wrong_for(cell.bay) {
+    needed = if length.is_long { "even" } else { "odd" }
+    findings.error(
+      @segment,
+      "{@name()} is {length.label} and needs an {needed} bay, but is at {cell.code()}",
+    )
+  }
+}
+
+// ISO 6346 has four letters, six digits and a check digit. Shippers' own containers often break
+// that rule, so a fault is only a warning.
+fn number_fault(number: [u8]) -> Text? {
+  is_well_formed = number.size == 11
+    and number[..4].all(byte => byte is 'A'..='Z')
+    and number[4..].all(byte => byte.is_digit())
+  if not is_well_formed { return "isn't four letters and seven digits" }
+
+  var sum = 0
+  for at, byte in number[..10] { sum += check_value(byte) << at }
+  digit = sum % 11 % 10
+  if check_value(number[10]) == digit { none } else { "should have the check digit {digit}" }
+}
+
+// Letters count up from 10, skipping the multiples of 11.
+fn check_value(byte: u8) -> Int {
+  "0123456789A_BCDEFGHIJK_LMNOPQRSTU_VWXYZ".find(byte) else panic("it's a digit or a capital")
 }
