@@ -34,3 +34,4 @@
 - Several EQDs after one LOC+147 all have that position, and the first has its weight.
 - Container numbers are compared without their spaces or case. Only equipment of kind CN has its
   number checked.
+- There's one clash error for each contested space, so two forty-footers in one cell get two.

@@ -1,0 +1,113 @@
+// Which containers claim each space, and the clashes where several do.
+import ./cells { Cell }
+import ./containers { Container }
+import ./findings { Findings }
+
+// Attached equipment travels in its carrier's space, and claims none of its own.
+spec fn occupies(container: Container, space: Cell) -> Bool {
+  not container.is_attached
+    and container.cell is some(cell)
+    and cells.fills(cell, container.length(), space)
+}
+
+spec fn claimants_of(containers: [Container], count: Int, space: Cell) -> [Int] {
+  require 0 <= count <= containers.size
+
+  range_list(0, count).filter(index => occupies(containers[index], space))
+}
+
+fn spaces_of(container: Container) -> List<Cell> {
+  claim every space: Cell { result.has(space) == occupies(container, space) }
+  claim every i in 0..result.size, j in 0..i { result[j] != result[i] }
+
+  if container.is_attached { return [] }
+  cell = container.cell else return []
+  cells.spaces(cell, container.length())
+}
+
+// Returns the indexes of the containers in each space.
+pub fn by_space(containers: [Container]) -> Map<Cell, List<Size>> {
+  claim every space: Cell {
+    (result.get(space) else []) == claimants_of(containers, containers.size, space)
+  }
+
+  var claimants = Map<Cell, List<Size>>()
+  for index, container in containers {
+    invariant every space: Cell {
+      (claimants.get(space) else []) == claimants_of(containers, index, space)
+    }
+
+    add_claimant(edit claimants, spaces_of(container), index)
+  }
+
+  claimants
+}
+
+fn add_claimant(edit claimants: Map<Cell, List<Size>>, spaces: [Cell], index: Size) {
+  proved require every i in 0..spaces.size, j in 0..i { spaces[j] != spaces[i] }
+  claim every space: Cell {
+    (claimants.get(space) else [])
+      == ((old claimants).get(space) else []) + if spaces.has(space) { [index] } else { [] }
+  }
+
+  for at, taken in spaces {
+    invariant every space: Cell {
+      (claimants.get(space) else [])
+        == ((old claimants).get(space) else []) + if spaces[..at].has(space) { [index] } else { [] }
+    }
+
+    claimants.get_or_insert(taken, []).push(index)
+  }
+}
+
+// Returns the spaces that are claimed more than once, with all of their claimants.
+fn clashes(containers: [Container]) -> Map<Cell, List<Size>> {
+  // A space that two containers claim is a clash, which names both.
+  claim every a in 0..containers.size, b in 0..containers.size, space: Cell {
+    if a != b and occupies(containers[a], space) and occupies(containers[b], space) {
+      result.get(space) is some(claimants) and claimants.has(a) and claimants.has(b)
+    }
+  }
+
+  // There are no false alarms.
+  claim every space, claimants in result {
+    claimants.size > 1 and claimants == claimants_of(containers, containers.size, space)
+  }
+
+  var contested = by_space(containers)
+  contested.retain((_, claimants) => claimants.size > 1)
+  contested
+}
+
+// The specification's rule, in its own terms.
+pub proof fn forty_beside_twenty_is_a_clash(
+  containers: [Container],
+  forty: Size,
+  twenty: Size,
+  forty_at: Cell,
+  twenty_at: Cell,
+) {
+  require forty < containers.size and twenty < containers.size
+  require containers[forty].size_type.starts_with("4") and containers[forty].cell == forty_at
+  require containers[twenty].size_type.starts_with("2") and containers[twenty].cell == twenty_at
+  require not containers[forty].is_attached and not containers[twenty].is_attached
+  require forty_at.row == twenty_at.row and forty_at.tier == twenty_at.tier
+  require twenty_at.bay == forty_at.bay - 1 or twenty_at.bay == forty_at.bay + 1
+
+  claim any _, claimants in clashes(containers) { claimants.has(forty) and claimants.has(twenty) }
+
+  shared_space = if twenty_at.bay % 2 == 1 { twenty_at } else { forty_at }
+  prove occupies(containers[forty], shared_space) and occupies(containers[twenty], shared_space)
+}
+
+pub fn report_clashes(containers: [Container], edit findings: Findings) {
+  for space, claimants in clashes(containers) {
+    names = claimants.map(index => describe(containers[index])).join(" and ")
+    intruder = containers[claimants[1]]
+    findings.error(intruder.segment, "clash in {space.code()}: {names}")
+  }
+}
+
+fn describe(container: Container) -> Text {
+  "{container.name()} ({container.length().label} at {container.position})"
+}
