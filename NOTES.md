@@ -35,3 +35,4 @@
 - Container numbers are compared without their spaces or case. Only equipment of kind CN has its
   number checked.
 - There's one clash error for each contested space, so two forty-footers in one cell get two.
+- A reader that closes the output early, as a pager may, still gets the verdict as the exit code.

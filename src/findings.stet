@@ -24,3 +24,7 @@ fn Finding.line(self) -> Text {
   place = if @segment is some(number) { "segment {number}: " } else { "" }
   "{@severity.name}: {place}{@message}"
 }
+
+pub fn Findings.count(self, severity: Severity) -> Int {
+  @all.count(finding => finding.severity == severity)
+}
