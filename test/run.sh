@@ -27,3 +27,31 @@ expect_text err 'no such file or folder'
 
 expect_exit 0 "$PROGRAM" --help
 expect_text out usage
+
+# Writes a message with $1 twenty-footers, which take $2 different cells in turn.
+message() {
+  awk -v count="$1" -v cells="$2" -v ORS="'\n" 'BEGIN {
+    print "UNB+UNOA:2+A+B+270106:0800+1"
+    print "UNH+1+BAPLIE:D:95B:UN:SMDG22"
+    for (i = 0; i < count; i++) {
+      cell = i % cells
+      bay = int(cell / 600) * 2 + 1
+      print sprintf("LOC+147+%03d%02d%02d::5", bay, cell % 24, int(cell % 600 / 24) * 2 + 2)
+      print "MEA+WT++KGM:1000"
+      print sprintf("EQD+CN+TSTU%07d+22G1", i)
+    }
+    print "UNT+" (count * 3 + 2) "+1"
+    print "UNZ+1+1"
+  }'
+}
+
+# This is four times what the largest ships carry.
+message 100000 100000 > large.edi
+expect_exit 0 "$PROGRAM" large.edi
+[ "$(grep -c '^[0-9]*   TSTU' out)" = 100000 ]
+
+# With all of them in one cell, there's one clash that names them all, and not one for each pair.
+message 100000 1 > crowded.edi
+expect_exit 1 "$PROGRAM" crowded.edi
+expect_text out 'INVALID: 1 error,'
+[ "$(grep 'clash in' out | tr ' ' '\n' | grep -c TSTU)" = 100000 ]
