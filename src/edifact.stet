@@ -136,8 +136,7 @@ fn Splitter.feed_escaped(edit self, text: [u8]) {
   claim @field == old @field + text
   claim identical(self, Splitter { ..old self, field: @field })
 
-  for at, byte in text {
-    invariant @field == old @field + text[..at]
+  for byte in text {
     invariant identical(self, Splitter { ..old self, field: @field })
 
     if @delimiters.is_special(byte) {
