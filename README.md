@@ -63,7 +63,7 @@ Proved, for any run that finishes:
   of adjoining bays are found in one clash. So are any two containers that claim the same space, and
   a clash holds only containers that claim its space. Attached equipment claims none.
 
-Only tested: the envelope checks, reading positions and weights, the checks on numbers and lengths,
-that damaged input causes no crash, and all of the printing. The printed list, diagrams and clashes
-are compared with a plain model on generated plans, and the built program is run on 100,000
-containers.
+Only tested: the envelope checks, reading positions, weights and a size-type's length, the
+checks on numbers and lengths, that damaged input causes no crash, and all of the printing. The
+printed list, diagrams and clashes are compared with a plain model on generated plans, and the built
+program is run on 100,000 containers.
