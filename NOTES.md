@@ -19,8 +19,10 @@
 6. A message that was cut short, or has any other error, never passes as valid.
 
 ## Other rules
-- Line breaks are ignored everywhere, even after a release character, unless UNA makes one a
-  delimiter. Blanks between segments are ignored. A space as UNA's release character means none.
+- Line breaks are ignored everywhere, even after a release character or inside UNA, unless UNA makes
+  one a delimiter. It does that if its sixth character would otherwise be a letter, a blank or
+  missing.
+- Blanks between segments are ignored. A space as UNA's release character means none.
 - A field that isn't UTF-8 is read as Latin-1.
 - A last segment with no terminator is an error, and is still read.
 - Anything in an even bay claims both odd bays beside it, even a twenty-footer, which is an error

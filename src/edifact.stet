@@ -22,12 +22,12 @@ data Delimiters {
   terminator: u8 = '\'',
 }
 
-const advice_size = 9  // "UNA" and its six characters
+const advice_size = 6  // The characters that follow "UNA"
 const byte_order_mark: [u8; 3] = [0xEF, 0xBB, 0xBF]
 
-// Reads a UNA service string advice. Returns none if it's cut short or uses a character twice.
+// Reads the characters after "UNA". Returns none if they're cut short or use a delimiter twice.
 fn Delimiters.from_advice(advice: [u8]) -> Delimiters? {
-  [_, _, _, component, element, _, release, _, terminator] = advice else return none
+  [component, element, _, release, _, terminator] = advice else return none
   if Set.of([component, element, release, terminator]).size < 4 { return none }
   Delimiters {
     component,
@@ -44,6 +44,40 @@ fn Delimiters.is_special(self, byte: u8) -> Bool {
 // Senders wrap lines at any point, even just after a release character, so a break isn't data.
 fn Delimiters.is_line_wrap(self, byte: u8) -> Bool {
   (byte == '\r' or byte == '\n') and not @is_special(byte)
+}
+
+// Some characters, and how much of the input they took up along with any line wraps.
+data Excerpt { characters: List<u8>, size: Size }
+
+fn Delimiters.first_characters(self, input: [u8], count: Size) -> Excerpt {
+  var characters = List<u8>(), size = 0
+  while size < input.size and characters.size < count {
+    if not @is_line_wrap(input[size]) { characters.push(input[size]) }
+    size += 1
+  }
+
+  Excerpt { characters, size }
+}
+
+// If the input starts with a UNA service string advice, returns the characters after its tag.
+fn Delimiters.leading_advice(self, input: [u8]) -> Excerpt? {
+  // Without this, a run of line breaks would be searched again from each of its bytes.
+  if not input.starts_with("U") { return none }
+  tag = @first_characters(input, 3)
+  if tag.characters != "UNA".bytes { return none }
+
+  // A line break among the six may be a wrap or a new delimiter. If it's a delimiter, then skipping
+  // it runs into the next segment's tag, or the blanks before that.
+  rest = input[tag.size..]
+  unwrapped = Delimiters {}.first_characters(rest, advice_size)
+  if unwrapped.characters is [_, _, _, _, _, last]
+      and not last.is_letter()
+      and not last.is_space() {
+    return Excerpt { characters: unwrapped.characters, size: tag.size + unwrapped.size }
+  }
+
+  characters = rest.first_items(advice_size)
+  Excerpt { characters, size: tag.size + characters.size }
 }
 
 // The segments so far, and the finished parts of the segment, element and field being read.
@@ -104,9 +138,9 @@ pub fn split(input: [u8], edit findings: Findings) -> List<Segment> {
   var splitter = Splitter {}
   var at = if input.starts_with(byte_order_mark) { byte_order_mark.size } else { 0 }
   while at < input.size {
-    if splitter.is_between_segments() and input[at..].starts_with("UNA") {
-      advice = input[at..].first_items(advice_size)
-      match Delimiters.from_advice(advice) {
+    if splitter.is_between_segments()
+        and splitter.delimiters.leading_advice(input[at..]) is some(advice) {
+      match Delimiters.from_advice(advice.characters) {
         some(delimiters) => splitter.delimiters = delimiters
         none => findings.error(none, "UNA doesn't give four different delimiters, and is ignored")
       }

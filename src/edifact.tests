@@ -28,6 +28,20 @@ test "UNA chooses the delimiters for what follows it" {
   expect shown("UNA:+.? \nFTX+A\r\nFTX+B\n") == ["FTX|A", "FTX|B"]
 }
 
+test "a line break anywhere in UNA is ignored" {
+  advice = "UNA>*.! ~"
+  at = each(0..=advice.size)
+  expect shown("FTX'{advice[..at]}{each("\n", "\r\n", "\n\n")}{advice[at..]}FTX*A>B!~~")
+    == ["FTX", "FTX|A/B~"]
+}
+
+test "a line break that UNA needs as a delimiter is one" {
+  expect shown("UNA:+.? {each("\n", "\r\n", "\n  ")}FTX+A\r\nFTX+B\r\n") == ["FTX|A", "FTX|B"]
+  expect shown("UN\nA:+.? \nFTX+A?\nB\n") == ["FTX|A\nB"]
+  expect shown("UNA\n+.? 'FTX+A\nB'") == ["FTX|A/B"]
+  expect shown("UNA:+.? \nUN\nA:+\n") == ["UN", "A/|"]
+}
+
 test "a bad UNA is reported" {
   error = "error: UNA doesn't give four different delimiters, and is ignored"
   expect shown("UNA++.? 'FTX+A:B'") == ["FTX|A/B", error]

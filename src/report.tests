@@ -81,6 +81,13 @@ test "no slip of one character loses a container from a plan that still passes" 
   expect not report.is_valid or report.text.contains("\n6 units listed, 0 not placed.")
 }
 
+test "a line break anywhere in two interchanges changes nothing" {
+  whole = "{valid}UNA:+.? '{valid}"
+  at = each(0..=whole.size)
+  report = build("{whole[..at]}\r\n{whole[at..]}")
+  expect report.is_valid and report == build(whole)
+}
+
 test "a message that's cut short is invalid, and lists the containers that arrived" {
   received = valid[..each(0..valid.trim_end().size)]
   report = build(received)
