@@ -135,13 +135,16 @@ fn decode(bytes: [u8]) -> Text {
 
 // A last segment with no terminator is reported and kept, since it may name a container.
 pub fn split(input: [u8], edit findings: Findings) -> List<Segment> {
-  var splitter = Splitter {}
+  var splitter = Splitter {}, segments_before_advice: Size? = none
   var at = if input.starts_with(byte_order_mark) { byte_order_mark.size } else { 0 }
   while at < input.size {
     if splitter.is_between_segments()
         and splitter.delimiters.leading_advice(input[at..]) is some(advice) {
       match Delimiters.from_advice(advice.characters) {
-        some(delimiters) => splitter.delimiters = delimiters
+        some(delimiters) => {
+          splitter.delimiters = delimiters
+          segments_before_advice = splitter.segments.size
+        }
         none => findings.error(none, "UNA doesn't give four different delimiters, and is ignored")
       }
 
@@ -157,6 +160,11 @@ pub fn split(input: [u8], edit findings: Findings) -> List<Segment> {
     ending = if splitter.is_released { "on a release character" } else { "without a terminator" }
     splitter.end_segment()
     findings.error(splitter.segments.size, "the input ends {ending}")
+  }
+
+  // The envelope checks never see UNA, so they can't tell that another interchange had begun.
+  if segments_before_advice == splitter.segments.size {
+    findings.error(none, "the input ends just after UNA")
   }
 
   splitter.segments

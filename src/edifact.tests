@@ -54,6 +54,10 @@ test "a segment that's cut short is reported and kept" {
   expect shown("EQD+CN?") == ["EQD|CN", "error: segment 1: the input ends on a release character"]
 }
 
+test "a UNA with nothing after it is reported" {
+  expect shown("UNZ'UNA:+.? '{each("", "\n ")}") == ["UNZ", "error: the input ends just after UNA"]
+}
+
 test "text is UTF-8 or else Latin-1" {
   expect shown("TDT+MÆRSK'") == ["TDT|MÆRSK"]
   expect shown(['M', 0xC6, 'R', '\'']) == ["MÆR"]

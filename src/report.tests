@@ -95,6 +95,11 @@ test "a message that's cut short is invalid, and lists the containers that arriv
   expect report.text.count("   EXLU") == received.count("+EXLU")
 }
 
+test "a second interchange that's cut short is invalid, even just after its UNA" {
+  second = "UNA:+.? '\n{valid.trim_end()}"
+  expect not build(valid + second[..each(1..second.size)]).is_valid
+}
+
 test "any bytes can be spliced in, and no control character is printed" (
   place: u16,
   noise: List<u8>,
