@@ -22,7 +22,9 @@
 - Line breaks are ignored everywhere, even after a release character or inside UNA, unless UNA makes
   one a delimiter. It does that if its sixth character would otherwise be a letter, a blank or
   missing.
-- Blanks between segments are ignored. A space as UNA's release character means none.
+- Blanks between segments are ignored, except one that UNA makes the release character. A space
+  there means that there's none.
+- A UNA with no segment after it is an error, since the input was cut short.
 - A field that isn't UTF-8 is read as Latin-1.
 - A last segment with no terminator is an error, and is still read.
 - Anything in an even bay claims both odd bays beside it, even a twenty-footer, which is an error

@@ -46,6 +46,9 @@ fn Delimiters.is_line_wrap(self, byte: u8) -> Bool {
   (byte == '\r' or byte == '\n') and not @is_special(byte)
 }
 
+// Blanks between segments aren't data. Skipping a release character would split what it escapes.
+fn Delimiters.is_padding(self, byte: u8) -> Bool { byte.is_space() and @release != byte }
+
 // Some characters, and how much of the input they took up along with any line wraps.
 data Excerpt { characters: List<u8>, size: Size }
 
@@ -150,7 +153,7 @@ pub fn split(input: [u8], edit findings: Findings) -> List<Segment> {
 
       at += advice.size
     } else {
-      is_padding = splitter.is_between_segments() and input[at].is_space()
+      is_padding = splitter.is_between_segments() and splitter.delimiters.is_padding(input[at])
       if not is_padding { splitter.feed(input[at]) }
       at += 1
     }

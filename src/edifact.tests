@@ -22,6 +22,10 @@ test "line breaks, padding and a byte-order mark aren't data" {
   expect shown("\u{FEFF}EQD+C\r\nN'  \n\tFTX+A?\n+ B'\n") == ["EQD|CN", "FTX|A+ B"]
 }
 
+test "a blank that's the release character isn't padding" {
+  expect shown("UNA:+.\t ' \t'A'") == ["'A"]
+}
+
 test "UNA chooses the delimiters for what follows it" {
   expect shown("UNA>*.! ~FTX*A+?'>B!*C~UNA:+.? 'FTX+*'") == ["FTX|A+?'/B*C", "FTX|*"]
   expect shown("UNA:+.  'FTX+A B?'") == ["FTX|A B?"]
@@ -85,5 +89,101 @@ test "escaped fields read back as they were" (written: List<Elements>) {
   expect split(input, edit findings).map(segment => segment.elements) == written.map(
     elements => elements.map(fields => fields.map(field => field.map(s => s.plain).join("")))
   )
+  expect findings.all.is_empty()
+}
+
+// The six characters of a UNA. The last two make a delimiter of a blank or a line break.
+table Advice | characters: Str {
+  usual      | ":+.? '"
+  rotated    | "+?.' :"
+  other      | ">*,! ~"
+  control    | "\u{1F}\u{1D}.\\ \u{1C}"
+  tab        | ":+.\t '"
+  newline    | ":+.? \n"
+}
+
+// Pieces of a field: each UNA's delimiters, and text that could be taken for padding or a UNA.
+const pieces: List<Text> = [
+  ":",
+  "+",
+  "?",
+  "'",
+  ">",
+  "*",
+  "!",
+  "~",
+  "\u{1F}",
+  "\u{1D}",
+  "\u{1C}",
+  "\\",
+  "\t",
+  "\n",
+  " ",
+  "A",
+  "Æ",
+  "UNA",
+  "UNA:+.? '",
+]
+
+type Piece = Int where 0 <= it < pieces.size
+type Field = List<Piece> where it.size <= 5
+type Fields = List<Field> where 1 <= it.size <= 3
+type SentElements = List<Fields> where it.size <= 3
+data Sent { new_advice: Advice?, is_indented: Bool, elements: SentElements }
+
+// A line break can only be data if it's a delimiter, since otherwise it's a wrap.
+fn Advice.plain(self, field: [Piece]) -> Text {
+  text = field.map(piece => pieces[piece]).join("")
+  if self == :newline { text } else { text.replace("\n", "") }
+}
+
+fn Advice.escape(self, text: Str) -> List<u8> {
+  (release, special) = (@characters[3], [0, 1, 3, 5].map(at => @characters[at]))
+  var escaped = List<u8>()
+  for byte in text.bytes {
+    if special.has(byte) { escaped.push(release) }
+    escaped.push(byte)
+  }
+
+  escaped
+}
+
+test "escaped fields read back with any UNAs, padding and line wraps" (
+  segments: List<Sent>,
+  wraps: List<u8>,
+) {
+  var input = List<u8>(), expected = List<List<List<Text>>>(), advice = Advice.usual
+  for sent in segments {
+    can_wrap = advice != :newline and sent.new_advice != :newline
+    var bytes = List<u8>(), elements: List<List<Text>> = [["UNH"]]
+    if sent.new_advice is some(next) {
+      advice = next
+      bytes.extend("UNA{advice.characters}")
+    }
+
+    bytes.extend(if sent.is_indented { "  UNH" } else { "UNH" })
+    for fields in sent.elements {
+      texts = fields.map(field => advice.plain(field))
+      for at, text in texts {
+        bytes.push(advice.characters[if at == 0 { 1 } else { 0 }])
+        bytes.append(advice.escape(text))
+      }
+
+      elements.push(texts)
+    }
+
+    bytes.push(advice.characters[5])
+    if can_wrap {
+      for wrap in wraps {
+        bytes.insert(Int(wrap) % bytes.size, if wrap % 3 == 0 { '\r' } else { '\n' })
+      }
+    }
+
+    input.append(bytes)
+    expected.push(elements)
+  }
+
+  var findings = Findings {}
+  expect split(input, edit findings).map(segment => segment.elements) == expected
   expect findings.all.is_empty()
 }
