@@ -124,3 +124,188 @@ test "the largest weights add up" {
   report = build("LOC+147+0010182'MEA+WT++KGM:999999999999999999'EQD'".repeat(10))
   expect report.text.contains("total 9,999,999,999,999,999,990 kg")
 }
+
+// The rest of this file is a model of whole interchanges, sound or not. It's written from NOTES.md
+// and README.md, and shares no code with the program.
+table SizeType | code: Str | feet: Int? {
+  dry_20       | "22G1"    | 20
+  dry_40       | "42G1"    | 40
+  high_40      | "45R1"    | 40
+  dry_45       | "L5G1"    | 45
+  dry_30       | "32G1"    | none
+  absent       | ""        | none
+}
+
+// Each pair of these differs in row, in tier or in both. A slot's `code` is RRTT.
+table Slot | code: Str {
+  center   | "0002"
+  hold     | "0102"
+  deck     | "0182"
+  high     | "0485"
+}
+
+type EndBay = Int where 1 <= it <= 999 and (it <= 5 or it >= 998)
+type Location = iso(EndBay, Slot) | six_digits(SmallBay, Slot) | unreadable | missing
+data Unit { size_type: SizeType, is_attached: Bool }
+type Units = List<Unit> where it.size <= 2
+
+// A LOC+147 and what follows it. `first` is an EQD, unless there's none.
+data Group { location: Location, is_weighed: Bool, first: SizeType?, others: Units }
+type Groups = List<Group> where it.size <= 8
+type Messages = List<Groups> where 1 <= it.size <= 3
+
+// What the report has to say about one EQD or EQA.
+data Aboard {
+  segment: Int,
+  name: Text,
+  unit: Unit,
+  written: Text,
+  place: (Int, Slot)?,
+  tonnes: Int?,
+}
+
+fn Aboard.is_long(self) -> Bool { @unit.size_type.feet is some(40 | 45) }
+
+fn Aboard.is_misplaced(self) -> Bool {
+  (bay, _) = @place else return false
+  not @unit.is_attached and @unit.size_type.feet is not none and @is_long() == (bay % 2 == 1)
+}
+
+fn Aboard.spaces(self) -> List<Text> {
+  (bay, slot) = @place else return []
+  if @unit.is_attached { return [] }
+  bays: List<Int> = if bay % 2 == 0 {
+    [bay - 1, bay + 1]
+  } else if @is_long() {
+    [bay - 2, bay, bay + 2]
+  } else {
+    [bay]
+  }
+
+  bays.filter(each => 1 <= each <= 999).map(each => "{each.zero_pad(3)}{slot.code}")
+}
+
+fn Aboard.length(self) -> Text { "{@unit.size_type.feet.map(feet => "{feet}") else "?"} ft" }
+
+fn Aboard.mark(self) -> Text {
+  tonnes = @tonnes.map(known => "{known}") else "--"
+  if @unit.size_type.feet is none or @is_misplaced() { return "?{tonnes}?" }
+  if @is_long() { "<{tonnes}>" } else { "[{tonnes}]" }
+}
+
+// Its line in the list, with single spaces.
+fn Aboard.row(self) -> Text {
+  position = match @place {
+    some((bay, slot)) => "{bay.zero_pad(3)}{slot.code}"
+    none => if @written == "" { "-" } else { @written }
+  }
+
+  code = if @unit.size_type == :absent { "-" } else { @unit.size_type.code }
+  weight = @tonnes.map(known => "{known},000") else "-"
+  note = match (@unit.is_attached, @place is none) {
+    (false, false) => ""
+    (true, false) => " attached"
+    (false, true) => " NOT PLACED"
+    (true, true) => " attached, NOT PLACED"
+  }
+
+  "{position} {@name} {code} {@length()} {weight} - -{note}"
+}
+
+// An interchange as it's being written, with the segment of each error so far other than a clash.
+data Draft { segments: List<Text> = [], faults: List<Int> = [] }
+
+fn Draft.add_message(edit self, groups: [Group]) -> List<Aboard> {
+  start = @segments.size
+  @segments.push("UNH+1+BAPLIE:D:95B:UN:SMDG22")
+
+  // Equipment can only lack a position if it comes before the first one.
+  var aboard = List<Aboard>()
+  for index, group in groups.sorted_by(group => group.location != :missing) {
+    aboard.append(@add_group(group, 10 + index))
+  }
+
+  @segments.push("UNT+{@segments.size - start + 1}+1")
+  aboard
+}
+
+fn Draft.add_group(edit self, group: Group, group_tonnes: Int) -> List<Aboard> {
+  (written, place): (Text, (Int, Slot)?) = match group.location {
+    :iso(bay, slot) => ("{bay.zero_pad(3)}{slot.code}", (bay, slot))
+    :six_digits(bay, slot) => ("0{bay}{slot.code}", (bay, slot))
+    :unreadable => ("0000182", none)
+    :missing => ("", none)
+  }
+
+  var units = copy group.others, tonnes: Int? = none
+  if group.first is some(size_type) { units.insert(0, Unit { size_type, is_attached: false }) }
+  if group.location != :missing {
+    @segments.push("LOC+147+{written}::5")
+    for is_fault in [place is none, not group.is_weighed, units.all(unit => unit.is_attached)] {
+      if is_fault { @faults.push(@segments.size) }
+    }
+
+    if group.is_weighed {
+      @segments.push("MEA+WT++KGM:{group_tonnes}000")
+      tonnes = group_tonnes
+    }
+  }
+
+  var aboard = List<Aboard>()
+  for unit in units {
+    segment = @segments.size + 1
+    tag = if unit.is_attached { "EQA" } else { "EQD" }
+    @segments.push("{tag}+CN+BOX?+{segment}?:?'??+{unit.size_type.code}")
+    share = if unit.is_attached { none } else { tonnes.take() }
+    one = Aboard { segment, name: name(segment), unit, written, place, tonnes: share }
+    if group.location == :missing or one.is_misplaced() { @faults.push(segment) }
+    aboard.push(one)
+  }
+
+  aboard
+}
+
+// Checks one message's part of a report, and returns the clash errors that it should have.
+fn expect_plan(printed: Str, aboard: [Aboard]) -> List<Text> {
+  rows = printed.lines().filter(line => line.contains("BOX+") and not line.contains(": segment "))
+  expect rows.map(line => line.words().list().join(" ")).sorted()
+    == aboard.map(one => one.row()).sorted()
+  expect printed.contains("\n{aboard.size.with_noun("unit")} listed, ")
+  expect printed.contains(" listed, {aboard.count(one => one.place is none)} not placed.")
+
+  var marks = Map<Text, Text>(), clashes = List<Text>()
+  for space in Set.of(aboard.flat_map(one => one.spaces())) {
+    inside = aboard.filter(one => one.spaces().has(space))
+    marks[space] = if inside.size == 1 { inside[0].mark() } else { "XXXX" }
+    if inside.size > 1 {
+      names = inside.map(one => "{one.name} ({one.length()} at {one.written})").join(" and ")
+      clashes.push("error: segment {inside[1].segment}: clash in {space}: {names}")
+    }
+  }
+
+  expect drawn_marks(printed) == marks
+  clashes
+}
+
+test "any messages, sound or not, are reported as the model says" (messages: Messages) {
+  var draft = Draft { segments: ["UNB+UNOA:2+A+B+270106:0800+1"] }, plans = List<List<Aboard>>()
+  for groups in messages { plans.push(draft.add_message(groups)) }
+  report = build("{draft.segments.join("'")}'UNZ+{messages.size}+1'")
+
+  parts = report.text.split_text("Message 1: ").list()[1..]
+  expect parts.size == plans.size
+  var clashes = List<Text>()
+  for index, aboard in plans { clashes.append(expect_plan(parts[index], aboard)) }
+
+  errors = report.text.lines().filter(line => line.starts_with("error: ")).map(line => copy line)
+  expect errors.filter(line => line.contains(": clash in ")).sorted() == clashes.sorted()
+  others = errors.filter(line => not line.contains(": clash in "))
+  expect others.map(line => line.trim_prefix("error: segment ").cut(':').0.to_int())
+    == draft.faults.map(segment => some(segment))
+
+  count = clashes.size + draft.faults.size
+  verdict = if count == 0 { "VALID" } else { "INVALID" }
+  expect report.is_valid == (count == 0)
+  expect report.text.lines().last() is some(last)
+    and last.starts_with("{verdict}: {count.with_noun("error")}, ")
+}
