@@ -61,9 +61,26 @@ pub fn read_plans(segments: [Segment], edit findings: Findings) -> List<Plan> {
   // Each EQD or EQA becomes exactly one container, with its number, and nothing else does.
   claim equipment_read(result) == equipment_sent(segments)
 
+  // Each plan has its own message's equipment, in order, and as the message describes it.
+  claim every message: Size {
+    entries_in(result, message) == entries_sent(segments, segments.size, message)
+  }
+
   var plans = List<Plan>(), plan = Plan {}, stowage: Stowage? = none
   for at, segment in segments {
     invariant equipment_read(plans) + identities(plan.containers) == equipment_sent(segments[..at])
+    invariant plans.size == message_at(segments, at)
+    invariant (plan.heading.reference is none) == (headers_before(segments, at) == 0)
+    invariant entries(plan.containers) == entries_sent(segments, at, plans.size)
+    invariant every message: Size {
+      message == plans.size or entries_in(plans, message) == entries_sent(segments, at, message)
+    }
+
+    invariant match stowage {
+      some(place) =>
+        position_at(segments, at) == place.position and place.cell == cell_at(place.position)
+      none => position_at(segments, at) is none
+    }
 
     match role(segment) {
       :message_header => {
@@ -105,6 +122,81 @@ spec fn identities(listed: [Container]) -> [Identity] {
   listed.map(container => Identity { segment: container.segment, number: container.number })
 }
 
+// All that decides whether a container clashes, and what it's called if it does.
+pub spec data Entry {
+  segment: Int,
+  number: Text,
+  size_type: Text,
+  is_attached: Bool,
+  position: Text,
+  cell: Cell?,
+}
+
+pub spec fn entries(listed: [Container]) -> [Entry] {
+  listed.map(container => Entry {
+    segment: container.segment,
+    number: container.number,
+    size_type: container.size_type,
+    is_attached: container.is_attached,
+    position: container.position,
+    cell: container.cell,
+  })
+}
+
+pub spec fn entries_in(plans: [Plan], message: Int) -> [Entry] {
+  if 0 <= message < plans.size { entries(plans[message].containers) } else { [] }
+}
+
+// The equipment that the first `count` segments give for one message.
+pub spec fn entries_sent(segments: [Segment], count: Int, message: Int) -> [Entry] {
+  require 0 <= count <= segments.size
+
+  range_list(0, count)
+    .filter(at => segments[at].tag() is "EQD" | "EQA" and message_at(segments, at) == message)
+    .map(at => entry_at(segments, at))
+}
+
+pub spec fn entry_at(segments: [Segment], at: Int) -> Entry {
+  require 0 <= at < segments.size
+
+  position = position_at(segments, at) else ""
+  Entry {
+    segment: segments[at].number,
+    number: segments[at].field(2),
+    size_type: segments[at].field(3),
+    is_attached: segments[at].tag() == "EQA",
+    position,
+    cell: cell_at(position),
+  }
+}
+
+// Messages count from 0.
+pub spec fn message_at(segments: [Segment], at: Int) -> Int {
+  require 0 <= at <= segments.size
+
+  max(headers_before(segments, at) - 1, 0)
+}
+
+spec fn headers_before(segments: [Segment], at: Int) -> Int {
+  require 0 <= at <= segments.size
+
+  segments[..at].count(segment => segment.tag() == "UNH")
+}
+
+// What the latest LOC+147 says, unless an envelope has opened or closed since.
+pub spec fn position_at(segments: [Segment], at: Int) -> Text? {
+  require 0 <= at <= segments.size
+
+  if at == 0 { return none }
+  previous = segments[at - 1]
+  if previous.tag() == "LOC" and previous.field(1) == "147" { return previous.field(2) }
+  if previous.tag() is "UNB" | "UNH" | "UNT" | "UNZ" { none } else { position_at(segments, at - 1) }
+}
+
+pub spec fn cell_at(position: [u8]) -> Cell? {
+  cells.spelled_by(if position.size == 6 { ['0'] + position } else { position })
+}
+
 fn Heading.read_transport(edit self, segment: Segment) {
   (call_sign, name) = (segment.field(8), segment.field(8, 3))
   @vessel = if name.is_empty() { call_sign } else { name }
@@ -112,6 +204,8 @@ fn Heading.read_transport(edit self, segment: Segment) {
 }
 
 fn read_stowage(location: Segment, following: [Segment], edit findings: Findings) -> Stowage {
+  claim result.position == location.field(2) and result.cell == cell_at(result.position)
+
   end = following.find_where(segment => role(segment) is :position | :message_header | :envelope)
   group = following[..end else following.size]
   position = location.field(2)
@@ -136,6 +230,8 @@ fn read_stowage(location: Segment, following: [Segment], edit findings: Findings
 
 // Some senders drop the bay's first zero. Placing those containers lets their clashes be found.
 fn read_cell(location: Segment, edit findings: Findings) -> Cell? {
+  claim result == cell_at(location.field(2))
+
   (position, format) = (location.field(2), location.field(2, 2))
   cell = (Cell.parse(position) else Cell.parse("0{position}")) else {
     findings.error(location.number, "position \"{position}\" isn't a bay, row and tier (BBBRRTT)")

@@ -11,10 +11,26 @@ Cell is Ordered
 
 // Reads the ISO form, BBBRRTT.
 pub fn Cell.parse(text: Str) -> Cell? {
+  claim result == spelled_by(text)
+
   if text.size != 7 { return none }
   digits = try text.parse_digits(10)
   Cell { bay: try Bay.of(digits / 10_000), row: digits / 100 % 100, tier: digits % 100 }
 }
+
+// The cell that seven digits name: three for the bay, two for the row and two for the tier.
+pub spec fn spelled_by(text: [u8]) -> Cell? {
+  if text.size != 7 or not text.all(byte => byte is '0'..='9') { return none }
+  bay = digit(text[0]) * 100 + digit(text[1]) * 10 + digit(text[2])
+  if bay == 0 { return none }
+  Cell {
+    bay,
+    row: digit(text[3]) * 10 + digit(text[4]),
+    tier: digit(text[5]) * 10 + digit(text[6]),
+  }
+}
+
+spec fn digit(byte: u8) -> Int { Int(byte) - '0' }
 
 pub fn Cell.code(self) -> Text { "{@bay.zero_pad(3)}{@row.zero_pad(2)}{@tier.zero_pad(2)}" }
 
@@ -27,6 +43,10 @@ pub table Length | label: Str | is_long: Bool {
 
 // An ISO 6346 size-type code, such as 22G1, begins with the length.
 pub fn Length.from_size_type(code: Str) -> Length {
+  claim (result == :twenty) == code.starts_with("2")
+  claim (result == :forty) == code.starts_with("4")
+  claim (result == :forty_five) == code.starts_with("L")
+
   match code.get(0) {
     some('2') => :twenty
     some('4') => :forty
