@@ -18,7 +18,17 @@ pub data Container {
 
 pub fn Container.length(self) -> Length { Length.from_size_type(@size_type) }
 
+pub spec fn name_for(number: Text, segment: Int) -> [u8] {
+  if number.is_blank() {
+    "(unnumbered, segment ".bytes + signed_decimal(segment) + ")".bytes
+  } else {
+    number.bytes
+  }
+}
+
 pub fn Container.name(self) -> Text {
+  claim result == name_for(@number, @segment)
+
   if @number.is_blank() { "(unnumbered, segment {@segment})" } else { @number }
 }
 

@@ -15,6 +15,13 @@ pub fn Findings.warning(edit self, segment: Int?, take message: Text) {
   @all.push(Finding { severity: :warning, segment, message })
 }
 
+pub spec fn Findings.has_error(self) -> Bool {
+  any finding in @all { finding.severity == :error }
+}
+
+// No stage may drop or change what an earlier one found.
+pub spec fn Findings.extends(self, earlier: Findings) -> Bool { earlier.all.is_prefix_of(@all) }
+
 // Returns a line for each finding, in the order of the input.
 pub fn Findings.lines(self) -> List<Text> {
   @all.sorted_by(finding => finding.segment else Int.max_value()).map(finding => finding.line())

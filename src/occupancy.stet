@@ -1,10 +1,10 @@
 // Which containers claim each space, and the clashes where several do.
 import ./cells { Cell }
-import ./containers { Container }
-import ./findings { Findings }
+import ./containers { Container, name_for }
+import ./findings { Finding, Findings }
 
 // Attached equipment travels in its carrier's space, and claims none of its own.
-spec fn occupies(container: Container, space: Cell) -> Bool {
+pub spec fn occupies(container: Container, space: Cell) -> Bool {
   not container.is_attached
     and container.cell is some(cell)
     and cells.fills(cell, container.length(), space)
@@ -100,14 +100,54 @@ pub proof fn forty_beside_twenty_is_a_clash(
   prove occupies(containers[forty], shared_space) and occupies(containers[twenty], shared_space)
 }
 
+pub spec fn names(text: [u8], container: Container) -> Bool {
+  text.contains(name_for(container.number, container.segment))
+}
+
+pub spec fn is_clash_error(finding: Finding, a: Container, b: Container) -> Bool {
+  finding.severity == :error and names(finding.message, a) and names(finding.message, b)
+}
+
 pub fn report_clashes(containers: [Container], edit findings: Findings) {
+  // Any two containers that claim one space are named together in an error.
+  claim every a in 0..containers.size, b in 0..containers.size, space: Cell {
+    if a != b and occupies(containers[a], space) and occupies(containers[b], space) {
+      any finding in findings.all { is_clash_error(finding, containers[a], containers[b]) }
+    }
+  }
+
+  // There's one error for each contested space, and nothing else.
+  claim findings.extends(old findings)
+  claim findings.all[(old findings).all.size..] == clashes(containers)
+    .entry_list()
+    .map(clash => clash_error(containers, clash.key, clash.value))
+
+  // A plan in which no two containers meet gets no error.
+  claim findings == old findings
+    or any a in 0..containers.size, b in 0..containers.size, space: Cell {
+      a != b and occupies(containers[a], space) and occupies(containers[b], space)
+    }
+
   for space, claimants in clashes(containers) {
-    names = claimants.map(index => describe(containers[index])).join(" and ")
-    intruder = containers[claimants[1]]
-    findings.error(intruder.segment, "clash in {space.code()}: {names}")
+    findings.all.push(clash_error(containers, space, claimants))
+  }
+}
+
+fn clash_error(containers: [Container], space: Cell, claimants: [Size]) -> Finding {
+  claim result.severity == :error
+  claim every index in claimants { names(result.message, containers[index]) }
+
+  descriptions = claimants.map(index => describe(containers[index]))
+  intruder = containers[claimants[1]]
+  Finding {
+    severity: :error,
+    segment: intruder.segment,
+    message: "clash in {space.code()}: {descriptions.join(" and ")}",
   }
 }
 
 fn describe(container: Container) -> Text {
+  claim names(result, container)
+
   "{container.name()} ({container.length().label} at {container.position})"
 }
