@@ -33,6 +33,8 @@ pub fn Container.name(self) -> Text {
 }
 
 pub fn check(containers: [Container], edit findings: Findings) {
+  claim findings.extends(old findings)
+
   var first_segments = Map<Text, Int>()
   for container in containers {
     if not container.is_attached { container.check_length(edit findings) }

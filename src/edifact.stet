@@ -6,11 +6,18 @@ pub data Segment { number: Int, elements: List<List<Text>> }
 
 // EDIFACT lets a sender leave off empty fields at the end, so a field that's absent is empty.
 pub fn Segment.field(self, element: Size, component: Size = 0) -> Str {
+  spec is_present = element < @elements.size and component < @elements[element].size
+  claim if is_present { result == @elements[element][component] } else { result == "" }
+
   components = @elements.get(element) else return ""
   components.get(component) else ""
 }
 
-pub fn Segment.tag(self) -> Str { @field(0) }
+pub fn Segment.tag(self) -> Str {
+  claim result == @field(0, 0)
+
+  @field(0)
+}
 
 // Shows the segment to a person, with the usual delimiters and no release characters.
 pub fn Segment.display(self) -> Text { @elements.map(components => components.join(":")).join("+") }

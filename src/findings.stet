@@ -1,4 +1,7 @@
 // What validation has to say about the input. Every stage adds to one list, and carries on.
+import printf { replace_control_chars }
+
+part proofs/findings
 
 pub type Severity = error | warning
 
@@ -24,12 +27,37 @@ pub spec fn Findings.extends(self, earlier: Findings) -> Bool { earlier.all.is_p
 
 // Returns a line for each finding, in the order of the input.
 pub fn Findings.lines(self) -> List<Text> {
+  claim result.size == @all.size and every finding in @all {
+    any line in result { shows(line, finding) }
+  }
+
   @all.sorted_by(finding => finding.segment else Int.max_value()).map(finding => finding.line())
 }
 
+pub spec fn is_printable(text: [u8]) -> Bool {
+  every byte in text { ' ' <= byte <= '~' }
+}
+
+// It's one line, with the finding's severity and all that's printable of its message.
+pub spec fn shows(line: Text, finding: Finding) -> Bool {
+  not line.has('\n')
+    and line.contains(if finding.severity == :error { "error: " } else { "warning: " })
+    and every piece: Text {
+      if is_printable(piece) and finding.message.contains(piece) { line.contains(piece) }
+    }
+}
+
+// A message may quote the input, so this replaces what isn't safe to send to a terminal.
 fn Finding.line(self) -> Text {
+  claim shows(result, self)
+
   place = if @segment is some(number) { "segment {number}: " } else { "" }
-  "{@severity.name}: {place}{@message}"
+  text = "{@severity.name}: {place}{@message}"
+  safe = replace_control_chars(text)
+  proof printable_pieces_survive(text, safe)
+  prove appears_at(text, if @severity == :error { "error: " } else { "warning: " }, 0)
+  prove text.contains(@message)
+  safe
 }
 
 pub fn Findings.count(self, severity: Severity) -> Int {

@@ -12,6 +12,16 @@ data Options {
 Options is cli.Cli { file as "FILE" }
 
 fn main() -> u8 {
+  // The report is what's written, and its verdict is the exit code unless the writing fails.
+  claim every report.build(_) returned built {
+    result == 3 or result == if built.is_valid { 0 } else { 1 }
+  }
+
+  claim after report.build(_) returned _ { io.write_stdout called }
+  claim before io.write_stdout(written) {
+    last report.build(_) returned built and written == built.text.bytes
+  }
+
   options = cli.read<Options>("bayplan") catch e { return cli.report(e) }
   input = io.reader_or_stdin(options.file?.path()).read_all() catch e {
     return io.report(2, "bayplan: {e}")

@@ -108,13 +108,17 @@ pub spec fn is_clash_error(finding: Finding, a: Container, b: Container) -> Bool
   finding.severity == :error and names(finding.message, a) and names(finding.message, b)
 }
 
-pub fn report_clashes(containers: [Container], edit findings: Findings) {
-  // Any two containers that claim one space are named together in an error.
-  claim every a in 0..containers.size, b in 0..containers.size, space: Cell {
+// Any two containers that claim one space are named together in an error.
+pub spec fn are_reported(containers: [Container], findings: Findings) -> Bool {
+  every a in 0..containers.size, b in 0..containers.size, space: Cell {
     if a != b and occupies(containers[a], space) and occupies(containers[b], space) {
       any finding in findings.all { is_clash_error(finding, containers[a], containers[b]) }
     }
   }
+}
+
+pub fn report_clashes(containers: [Container], edit findings: Findings) {
+  claim are_reported(containers, findings)
 
   // There's one error for each contested space, and nothing else.
   claim findings.extends(old findings)

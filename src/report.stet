@@ -2,24 +2,63 @@
 import printf { replace_control_chars }
 import unicode
 import ./baplie { Heading, Plan }
+import ./cells { Cell }
 import ./containers { Container }
 import ./diagrams
-import ./edifact
+import ./edifact { Segment }
 import ./envelope
-import ./findings { Findings }
+import ./findings { Finding, Findings, is_printable, shows }
 import ./occupancy
+
+part proofs/report
 
 pub data Report { text: Text, is_valid: Bool }
 
-pub fn build(input: [u8]) -> Report {
-  var findings = Findings {}, paragraphs = List<Text>()
+// The input as it was read, and all that's wrong with it.
+data Validated { segments: List<Segment>, plans: List<Plan>, findings: Findings }
+
+spec fn holds_what_was_sent(validated: Validated) -> Bool {
+  segments = validated.segments
+  every message: Size {
+    baplie.entries_in(validated.plans, message)
+      == baplie.entries_sent(segments, segments.size, message)
+  }
+}
+
+spec fn reports_every_clash(validated: Validated) -> Bool {
+  every plan in validated.plans { occupancy.are_reported(plan.containers, validated.findings) }
+}
+
+fn validate(input: [u8]) -> Validated {
+  claim holds_what_was_sent(result) and reports_every_clash(result)
+
+  var findings = Findings {}
   segments = edifact.split(input, edit findings)
   envelope.check(segments, edit findings)
   plans = baplie.read_plans(segments, edit findings)
-  for plan in plans {
+  for at, plan in plans {
+    invariant every done in plans[..at] { occupancy.are_reported(done.containers, findings) }
+
     containers.check(plan.containers, edit findings)
     occupancy.report_clashes(plan.containers, edit findings)
+  }
 
+  Validated { segments, plans, findings }
+}
+
+spec fn prints(text: Text, finding: Finding) -> Bool {
+  any line: Text { text.contains(line) and shows(line, finding) }
+}
+
+pub fn build(input: [u8]) -> Report {
+  spec found = validate(input).findings
+  claim result.is_valid == not found.has_error()
+  claim every finding in found.all { prints(result.text, finding) }
+  claim result.text.ends_with(verdict(found) + "\n")
+
+  validated = validate(input)
+  var paragraphs = List<Text>()
+  for plan in validated.plans {
     paragraphs.push(title(plan.heading))
     paragraphs.append(diagrams.draw(plan.containers))
     if not plan.containers.is_empty() { paragraphs.push(listing(plan.containers)) }
@@ -27,13 +66,83 @@ pub fn build(input: [u8]) -> Report {
   }
 
   // The findings come last, so that they're still on the screen after a long plan.
-  var closing = findings.lines().map(line => replace_control_chars(line))
+  paragraphs.push(closing(validated.findings))
+  Report { text: paragraphs.join("\n\n") + "\n", is_valid: validated.findings.count(:error) == 0 }
+}
+
+// The specification's rule, from the segments that were sent to the text that's printed.
+pub proof fn forty_beside_twenty_is_printed(
+  input: [u8],
+  forty: Size,
+  twenty: Size,
+  forty_at: Cell,
+  twenty_at: Cell,
+) {
+  spec segments = validate(input).segments
+
+  require are_side_by_side(segments, forty, twenty, forty_at, twenty_at)
+
+  claim if build(input) returns report {
+    not report.is_valid and any line: Text {
+      report.text.contains(line)
+        and not line.has('\n')
+        and line.contains("error: ")
+        and quotes(line, segments[forty].field(2))
+        and quotes(line, segments[twenty].field(2))
+    }
+  }
+
+  clash_is_an_error(validate(input), forty, twenty, forty_at, twenty_at)
+}
+
+spec fn are_side_by_side(
+  segments: [Segment],
+  forty: Size,
+  twenty: Size,
+  forty_at: Cell,
+  twenty_at: Cell,
+) -> Bool {
+  forty < segments.size
+    and twenty < segments.size
+    and stows(segments, forty, "4", forty_at)
+    and stows(segments, twenty, "2", twenty_at)
+    and baplie.message_at(segments, forty) == baplie.message_at(segments, twenty)
+    and forty_at.row == twenty_at.row
+    and forty_at.tier == twenty_at.tier
+    and (twenty_at.bay == forty_at.bay - 1 or twenty_at.bay == forty_at.bay + 1)
+}
+
+// The segment at `at` is an EQD of this length, under a LOC+147 for this cell.
+spec fn stows(segments: [Segment], at: Size, length_code: Str, cell: Cell) -> Bool {
+  require at < segments.size
+
+  segments[at].tag() == "EQD"
+    and segments[at].field(3).starts_with(length_code)
+    and baplie.position_at(segments, at) is some(position)
+    and baplie.cell_at(position) == cell
+}
+
+// A number is printed just as it was sent, unless it's blank or has other than printable ASCII.
+spec fn quotes(line: Text, number: Str) -> Bool {
+  number.is_blank() or not is_printable(number) or line.contains(number)
+}
+
+fn closing(findings: Findings) -> Text {
+  claim every finding in findings.all { prints(result, finding) }
+  claim result.ends_with(verdict(findings))
+
+  var lines = findings.lines()
+  lines.push(verdict(findings))
+  proof joined_contains_each(lines, "\n")
+  lines.join("\n")
+}
+
+fn verdict(findings: Findings) -> Text {
+  claim result.starts_with(if findings.has_error() { "INVALID: " } else { "VALID: " })
+
   (errors, warnings) = (findings.count(:error), findings.count(:warning))
-  is_valid = errors == 0
-  verdict = if is_valid { "VALID" } else { "INVALID" }
-  closing.push("{verdict}: {errors.with_noun("error")}, {warnings.with_noun("warning")}")
-  paragraphs.push(closing.join("\n"))
-  Report { text: paragraphs.join("\n\n") + "\n", is_valid }
+  word = if errors == 0 { "VALID" } else { "INVALID" }
+  "{word}: {errors.with_noun("error")}, {warnings.with_noun("warning")}"
 }
 
 fn title(heading: Heading) -> Text {
