@@ -1,6 +1,8 @@
 // EDIFACT syntax: splits bytes into segments, their elements and those elements' components.
 import ./findings { Findings }
 
+part proofs/edifact
+
 // `number` counts the input's segments from 1, leaving out UNA. Element 0 holds the tag.
 pub data Segment { number: Int, elements: List<List<Text>> }
 
@@ -34,6 +36,8 @@ const byte_order_mark: [u8; 3] = [0xEF, 0xBB, 0xBF]
 
 // Reads the characters after "UNA". Returns none if they're cut short or use a delimiter twice.
 fn Delimiters.from_advice(advice: [u8]) -> Delimiters? {
+  claim if is_plain_advice(advice) { result == advised(advice) }
+
   [component, element, _, release, _, terminator] = advice else return none
   if Set.of([component, element, release, terminator]).size < 4 { return none }
   Delimiters {
@@ -60,8 +64,16 @@ fn Delimiters.is_padding(self, byte: u8) -> Bool { byte.is_space() and @release 
 data Excerpt { characters: List<u8>, size: Size }
 
 fn Delimiters.first_characters(self, input: [u8], count: Size) -> Excerpt {
+  claim result.size <= input.size and result.characters.size <= count
+  claim result.size == input.size or result.characters.size == count
+  claim if is_plain(self) {
+    result.characters + unwrapped(input[result.size..]) == unwrapped(input)
+  }
+
   var characters = List<u8>(), size = 0
   while size < input.size and characters.size < count {
+    invariant if is_plain(self) { characters + unwrapped(input[size..]) == unwrapped(input) }
+
     if not @is_line_wrap(input[size]) { characters.push(input[size]) }
     size += 1
   }
@@ -71,6 +83,19 @@ fn Delimiters.first_characters(self, input: [u8], count: Size) -> Excerpt {
 
 // If the input starts with a UNA service string advice, returns the characters after its tag.
 fn Delimiters.leading_advice(self, input: [u8]) -> Excerpt? {
+  spec text = unwrapped(input)
+  claim if is_plain(self) {
+    (result is not none) == (input.starts_with("U") and text.starts_with("UNA"))
+  }
+
+  claim if result is some(advice) { advice.size <= input.size }
+  claim if is_plain(self)
+      and text.size >= 9
+      and is_plain_advice(text[3..9])
+      and result is some(advice) {
+    advice.characters == text[3..9] and unwrapped(input[advice.size..]) == text[9..]
+  }
+
   // Without this, a run of line breaks would be searched again from each of its bytes.
   if not input.starts_with("U") { return none }
   tag = @first_characters(input, 3)
@@ -101,6 +126,20 @@ type Splitter {
 }
 
 fn Splitter.feed(edit self, byte: u8) {
+  // With any delimiters, a release character makes the next byte part of the field.
+  spec is_wrap = byte is '\r' | '\n' and not is_delimiter(byte, old @delimiters)
+  claim if is_wrap { identical(self, old self) }
+  claim if not old @is_released and old @delimiters.release == byte {
+    identical(self, Splitter { ..old self, is_released: true })
+  }
+
+  claim if not is_wrap and (old @is_released or not is_delimiter(byte, old @delimiters)) {
+    @field == old @field + [byte]
+      and identical(self, Splitter { ..old self, field: @field, is_released: false })
+  }
+
+  claim is_wrap or @state() == (old self).state().fed(byte)
+
   if @delimiters.is_line_wrap(byte) { return }
 
   if @is_released or not @delimiters.is_special(byte) {
@@ -139,15 +178,31 @@ fn Splitter.is_between_segments(self) -> Bool {
 
 // Text that isn't UTF-8 is taken as Latin-1, which is EDIFACT's character set UNOC.
 fn decode(bytes: [u8]) -> Text {
+  claim result == decoded(bytes)
+
   text = bytes.utf8() else return Text.from_latin1(bytes)
   text
 }
 
 // A last segment with no terminator is reported and kept, since it may name a container.
 pub fn split(input: [u8], edit findings: Findings) -> List<Segment> {
+  // Every field reads back as it was sent, whatever delimiters were escaped in it.
+  claim every parts: List<Part> {
+    if is_sent(input, parts) {
+      result.map(segment => segment.elements) == segments_in(parts)
+    }
+  } by {
+    parts_are_read(parts, State {})
+  }
+
   var splitter = Splitter {}, segments_before_advice: Size? = none
   var at = if input.starts_with(byte_order_mark) { byte_order_mark.size } else { 0 }
+  spec outcome = read(unwrapped(unmarked(input)), State {})
   while at < input.size {
+    invariant at <= input.size
+    invariant outcome is none
+      or is_plain(splitter.delimiters) and read(unwrapped(input[at..]), splitter.state()) == outcome
+
     if splitter.is_between_segments()
         and splitter.delimiters.leading_advice(input[at..]) is some(advice) {
       match Delimiters.from_advice(advice.characters) {
@@ -180,21 +235,112 @@ pub fn split(input: [u8], edit findings: Findings) -> List<Segment> {
   splitter.segments
 }
 
-// Feeds any text to a splitter as a sender would write it, with each special character released.
-// This is here for its claims: all of the text joins the current field, and nothing is split.
-fn Splitter.feed_escaped(edit self, text: [u8]) {
-  require not @is_released
-  require text.all(byte => byte != '\r' and byte != '\n')
-  claim @field == old @field + text
-  claim identical(self, Splitter { ..old self, field: @field })
+// The rest of this file says how a sender writes EDIFACT, for the claim on `split`.
+pub type Part = advice(List<u8>) | blank(u8) | segment(List<List<List<u8>>>)
 
-  for byte in text {
-    invariant identical(self, Splitter { ..old self, field: @field })
+// The input is these parts, with line breaks anywhere and perhaps a byte-order mark first.
+pub spec fn is_sent(input: [u8], parts: [Part]) -> Bool {
+  are_well_formed(parts, usual) and unwrapped(unmarked(input)) == written(parts, usual)
+}
 
-    if @delimiters.is_special(byte) {
-      @feed(@delimiters.release else panic("escaping needs a release character"))
-    }
+// The fields that were sent, by segment and element.
+pub spec fn segments_in(parts: [Part]) -> [[[[u8]]]] {
+  parts.flat_map(sent => if sent is :segment(elements) { [decoded_segment(elements)] } else { [] })
+}
 
-    @feed(byte)
+// An example, which shows that `is_sent` can be true of escaped text.
+pub proof fn an_escaped_plus_is_sent(parts: [Part]) {
+  require parts == [:segment([[['A']], [['+'], ['B']]])]
+  claim is_sent("A+?\n+:B'", parts)
+}
+
+const usual = Delimiters { component: ':', element: '+', release: '?', terminator: '\'' }
+
+spec fn unmarked(input: [u8]) -> [u8] {
+  if input.starts_with([0xEF, 0xBB, 0xBF]) { input[3..] } else { input }
+}
+
+spec fn unwrapped(input: [u8]) -> [u8] { input.filter(byte => byte != '\r' and byte != '\n') }
+
+spec fn written(parts: [Part], delimiters: Delimiters) -> [u8] {
+  first = parts.first() else return []
+  match first {
+    :advice(characters) => "UNA".bytes + characters + written(parts[1..], advised(characters))
+    :blank(byte) => [byte] + written(parts[1..], delimiters)
+    :segment(elements) => written_segment(elements, delimiters) + written(parts[1..], delimiters)
   }
+}
+
+spec fn written_segment(elements: [[[u8]]], delimiters: Delimiters) -> [u8] {
+  claim result.size > 0 and result[result.size - 1] == delimiters.terminator
+
+  first = written_element(elements.first() else [], delimiters)
+  if elements.size <= 1 { return first + [delimiters.terminator] }
+  first + [delimiters.element] + written_segment(elements[1..], delimiters)
+}
+
+spec fn written_element(fields: [[u8]], delimiters: Delimiters) -> [u8] {
+  first = escaped(fields.first() else [], delimiters)
+  if fields.size <= 1 { return first }
+  first + [delimiters.component] + written_element(fields[1..], delimiters)
+}
+
+spec fn escaped(field: [u8], delimiters: Delimiters) -> [u8] {
+  release = delimiters.release else return field
+  field.flat_map(byte => if is_delimiter(byte, delimiters) { [release, byte] } else { [byte] })
+}
+
+spec fn is_delimiter(byte: u8, delimiters: Delimiters) -> Bool {
+  byte == delimiters.component
+    or byte == delimiters.element
+    or byte == delimiters.terminator
+    or delimiters.release == byte
+}
+
+spec fn are_well_formed(parts: [Part], delimiters: Delimiters) -> Bool {
+  first = parts.first() else return true
+  match first {
+    :advice(characters) =>
+      is_plain_advice(characters) and are_well_formed(parts[1..], advised(characters))
+    :blank(byte) => byte.is_space() and are_well_formed(parts[1..], delimiters)
+    :segment(elements) => elements.size > 0
+      and elements.all(fields => fields.size > 0)
+      and can_start_segment(written_segment(elements, delimiters))
+      and are_well_formed(parts[1..], delimiters)
+  }
+}
+
+spec fn can_start_segment(bytes: [u8]) -> Bool {
+  bytes.size > 0 and not bytes[0].is_space() and not bytes.starts_with("UNA")
+}
+
+spec fn advised(characters: [u8]) -> Delimiters {
+  if characters.size != 6 { return usual }
+  Delimiters {
+    component: characters[0],
+    element: characters[1],
+    release: characters[3],
+    terminator: characters[5],
+  }
+}
+
+spec fn is_plain_advice(characters: [u8]) -> Bool {
+  characters.size == 6 and is_plain(advised(characters))
+}
+
+// There are four different delimiters, and none is a letter, a blank or a line break.
+spec fn is_plain(delimiters: Delimiters) -> Bool {
+  release = delimiters.release else return false
+  all = [delimiters.component, delimiters.element, release, delimiters.terminator]
+  every i in 0..4 {
+    not all[i].is_letter() and not all[i].is_space() and every j in 0..i { all[j] != all[i] }
+  }
+}
+
+spec fn decoded_segment(elements: [[[u8]]]) -> [[[u8]]] {
+  elements.map(fields => fields.map(field => decoded(field)))
+}
+
+spec fn decoded(field: [u8]) -> [u8] {
+  if is_utf8(field) { field } else { field.flat_map(byte => utf8_of(byte)) }
 }

@@ -30,6 +30,12 @@ spec fn reports_every_clash(validated: Validated) -> Bool {
 }
 
 fn validate(input: [u8]) -> Validated {
+  claim every parts: List<edifact.Part> {
+    if edifact.is_sent(input, parts) {
+      result.segments.map(segment => segment.elements) == edifact.segments_in(parts)
+    }
+  }
+
   claim holds_what_was_sent(result) and reports_every_clash(result)
 
   var findings = Findings {}
