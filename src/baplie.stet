@@ -66,6 +66,8 @@ pub fn read_plans(segments: [Segment], edit findings: Findings) -> List<Plan> {
     entries_in(result, message) == entries_sent(segments, segments.size, message)
   }
 
+  claim findings.extends(old findings)
+
   var plans = List<Plan>(), plan = Plan {}, stowage: Stowage? = none
   for at, segment in segments {
     invariant equipment_read(plans) + identities(plan.containers) == equipment_sent(segments[..at])

@@ -7,9 +7,40 @@ data Envelope { opened_at: Int, reference: Text, count: Int }
 
 type Checker { interchange: Envelope? = none, message: Envelope? = none }
 
+// Nothing is missing from the end, or from inside a message: the last segment is UNZ, and each UNH
+// has a UNT that counts the segments from one to the other.
+pub spec fn is_complete(segments: [Segment]) -> Bool {
+  segments.size > 0
+    and segments[segments.size - 1].tag() == "UNZ"
+    and every header in 0..segments.size { is_closed(segments, header, segments.size) }
+}
+
+spec fn is_closed(segments: [Segment], header: Int, end: Int) -> Bool {
+  require 0 <= header < end <= segments.size
+
+  segments[header].tag() != "UNH" or any trailer in header..end {
+    segments[trailer].tag() == "UNT"
+      and segments[trailer].field(1).parse_digits(10) == trailer - header + 1
+  }
+}
+
 pub fn check(segments: [Segment], edit findings: Findings) {
+  claim findings.extends(old findings)
+  claim is_complete(segments) or findings.has_error()
+
   var checker = Checker {}, was_outside = false
-  for segment in segments {
+  for at, segment in segments {
+    invariant findings.extends(old findings)
+    invariant findings.has_error() or not was_outside
+    invariant findings.has_error() or checker.message is none or checker.interchange is not none
+    invariant findings.has_error()
+      or at == 0
+      or checker.interchange is not none
+      or segments[at - 1].tag() == "UNZ"
+    invariant findings.has_error() or every header in 0..at {
+      is_closed(segments, header, at) or checker.message is some(open) and open.count == at - header
+    }
+
     if edit checker.message is some(message) { message.count += 1 }
 
     var is_outside = false

@@ -37,6 +37,7 @@ fn validate(input: [u8]) -> Validated {
   }
 
   claim holds_what_was_sent(result) and reports_every_clash(result)
+  claim envelope.is_complete(result.segments) or result.findings.has_error()
 
   var findings = Findings {}
   segments = edifact.split(input, edit findings)
