@@ -3,7 +3,7 @@ import printf { replace_control_chars }
 import unicode
 import ./baplie { Heading, Plan }
 import ./cells { Cell }
-import ./containers { Container }
+import ./containers { Container, name_for }
 import ./diagrams
 import ./edifact { Segment }
 import ./envelope
@@ -62,10 +62,17 @@ pub fn build(input: [u8]) -> Report {
   claim result.is_valid == not found.has_error()
   claim every finding in found.all { prints(result.text, finding) }
   claim result.text.ends_with(verdict(found) + "\n")
+  claim every plan in validate(input).plans {
+    plan.containers.is_empty() or result.text.contains(listing(plan.containers))
+  }
 
   validated = validate(input)
   var paragraphs = List<Text>()
-  for plan in validated.plans {
+  for at, plan in validated.plans {
+    invariant every done in validated.plans[..at] {
+      done.containers.is_empty() or paragraphs.has(listing(done.containers))
+    }
+
     paragraphs.push(title(plan.heading))
     paragraphs.append(diagrams.draw(plan.containers))
     if not plan.containers.is_empty() { paragraphs.push(listing(plan.containers)) }
@@ -74,6 +81,7 @@ pub fn build(input: [u8]) -> Report {
 
   // The findings come last, so that they're still on the screen after a long plan.
   paragraphs.push(closing(validated.findings))
+  proof joined_contains_each(paragraphs, "\n\n")
   Report { text: paragraphs.join("\n\n") + "\n", is_valid: validated.findings.count(:error) == 0 }
 }
 
@@ -158,14 +166,25 @@ fn title(heading: Heading) -> Text {
   replace_control_chars("Message {or_dash(heading.reference else "")}: vessel {ship}, from {leg}")
 }
 
-// Containers with no readable position come last. format_table replaces control characters.
+// format_table replaces control characters.
 fn listing(listed: [Container]) -> Text {
   var rows: List<List<Text>> = [
     ["Position", "Container", "Type", "Length", "kg", "From", "To", "Note"],
   ]
-  ordered = listed.sorted_by(container => (container.cell is none, container.cell?.code() else ""))
-  rows.append(ordered.map(container => row(container)))
+  rows.append(rows_for(listed))
   unicode.format_table(rows, [:left, :left, :left, :right, :right]).trim_end()
+}
+
+// Containers with no readable position come last.
+fn rows_for(listed: [Container]) -> List<List<Text>> {
+  // Each container has exactly one row, which names it.
+  claim is_permutation(
+    result.map(columns => (columns.get(1) else "").bytes),
+    listed.map(container => name_for(container.number, container.segment)),
+  )
+
+  ordered = listed.sorted_by(container => (container.cell is none, container.cell?.code() else ""))
+  ordered.map(container => row(container))
 }
 
 fn row(container: Container) -> List<Text> {

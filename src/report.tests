@@ -120,6 +120,18 @@ test "equipment that can't be drawn is still listed" {
     """)
 }
 
+test "equipment of any kind is listed as often as it's sent" {
+  kind = each("CN", "BB", "CH", "TE", "")
+  report = build("LOC+147+0010182'EQD+{kind}+SAME'EQA+{kind}+SAME'".repeat(2))
+  expect report.text.count("\n0010182   SAME ") == 4
+}
+
+test "the list is in order of position, however that was written" {
+  report = build("LOC+147+0050182'EQD++C'LOC+147+030182'EQD++B'LOC+147+0010182'EQD++A'")
+  rows = report.text.lines().filter(line => line.starts_with("00"))
+  expect rows.map(line => line[10..11]).join("") == "ABC"
+}
+
 test "the largest weights add up" {
   report = build("LOC+147+0010182'MEA+WT++KGM:999999999999999999'EQD'".repeat(10))
   expect report.text.contains("total 9,999,999,999,999,999,990 kg")
