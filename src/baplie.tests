@@ -76,3 +76,27 @@ test "each message is a plan, and containers outside one are kept" {
     == ["ABC", "D"]
   expect plans[0].containers[2].cell is none
 }
+
+test "a position doesn't take its weight or equipment from beyond its message" {
+  (_, problems) =
+    parsed("LOC+147+0010182'{each("UNT", "UNH", "UNZ", "UNB")}'MEA+WT++KGM:1'EQD+CN+A'")
+  expect problems[..2] == [
+    `error: segment 1: position "0010182" has no equipment (EQD)`,
+    `error: segment 1: position "0010182" has no weight (MEA+WT or MEA+VGM)`,
+  ]
+}
+
+test "each segment that README.md leaves out is counted, and is no error" {
+  tag = each("BGM", "DTM", "RFF", "FTX", "NAD", "GID", "GDS", "DIM", "TMP", "RNG", "DGS", "MEA+VOL")
+  (plans, problems) = parsed("UNH+1'{tag}'{tag}'")
+  expect problems.is_empty() and plans[0].unread == Map.of_pairs([(copy tag, 2)])
+}
+
+test "a vessel with no name goes by its call sign" {
+  expect parsed("UNH+1'TDT+20+7E++++++PXYZ:103'").0[0].heading.vessel == "PXYZ"
+}
+
+test "only the start of a long segment is quoted" {
+  expect parsed("{"X".repeat(61)}'").1
+    == ["error: segment 1: \"{"X".repeat(60)}...\" isn't a BAPLIE 2.2 segment"]
+}

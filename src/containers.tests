@@ -47,3 +47,13 @@ test "the length has to be known, and to suit the bay" {
   expect problems([Container { ..sound, size_type: "" }])
     == `warning: segment 7: CSQU3054383 has size-type "", which isn't 20, 40 or 45 ft`
 }
+
+test "a container that's also attached to another is aboard twice" {
+  expect problems([sound, Container { ..sound, segment: 9, is_attached: true }])
+    == "error: segment 9: CSQU3054383 is already in the plan, at segment 7"
+}
+
+test "other equipment's length has to suit the bay too" {
+  expect problems([Container { ..sound, kind: "CH", size_type: "L5G1" }])
+    == "error: segment 7: CSQU3054383 is 45 ft and needs an even bay, but is at 0010182"
+}

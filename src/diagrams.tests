@@ -43,3 +43,8 @@ test "the grid has room for every space" (first: Cell, others: List<Cell>) {
     expect (grid.deck_tiers + grid.hold_tiers).count(tier => tier == space.tier) == 1
   }
 }
+
+test "the deck begins at tier 70" {
+  grid = Grid.around([Cell { bay: 1, row: 1, tier: 68 }, Cell { bay: 1, row: 1, tier: 70 }])
+  expect grid.hold_tiers == [68] and grid.deck_tiers == [70]
+}

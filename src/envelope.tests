@@ -55,3 +55,27 @@ test "headers are checked" {
   expect problems(whole.replace("SMDG22", "SMDG20"))
     == [`warning: segment 2: version "SMDG20" is read as if it were SMDG22`]
 }
+
+test "an interchange that's cut short isn't hidden by the next one" {
+  expect problems("{unb}{message}{unb}{message}UNZ+1+I1'")
+    == ["error: segment 1: UNB is never closed by UNZ"]
+}
+
+test "each of UNB's fields is required" {
+  (field, name) = each(
+    ("UNOA:2", "syntax identifier"),
+    ("TO", "recipient"),
+    ("270106:0800", "date"),
+    ("I1", "reference"),
+  )
+  expect problems("{unb}{message}UNZ+1+I1'".replace(field, ""))
+    == ["error: segment 1: UNB has no {name}"]
+}
+
+test "no segment of two interchanges can be lost or repeated without an error" {
+  var segments = "{unb}{message}{message}UNZ+2+I1'".repeat(2).split('\'').map(text => "{text}'")
+  _ = segments.pop()
+  at = each(0..segments.size)
+  if each(false, true) { segments.insert(at, segments[at]) } else { _ = segments.remove(at) }
+  expect problems(segments.join("")).any(line => line.starts_with("error"))
+}

@@ -25,6 +25,14 @@ expect_text out '0 units listed'
 expect_exit 2 "$PROGRAM" missing
 expect_text err 'no such file or folder'
 
+expect_exit 2 "$PROGRAM" --no-such-option
+
+# A report that couldn't be written doesn't pass for a verdict.
+if [ -c /dev/full ]; then
+  expect_exit 3 sh -c '"$PROGRAM" empty.edi > /dev/full'
+  expect_text err 'the output is incomplete'
+fi
+
 expect_exit 0 "$PROGRAM" --help
 expect_text out usage
 
@@ -55,3 +63,7 @@ message 100000 1 > crowded.edi
 expect_exit 1 "$PROGRAM" crowded.edi
 expect_text out 'INVALID: 1 error,'
 [ "$(grep 'clash in' out | tr ' ' '\n' | grep -c TSTU)" = 100000 ]
+
+# Looking for a wrapped UNA mustn't search a run of line breaks again from each of them.
+{ cat empty.edi; head -c 5000000 /dev/zero | tr '\0' '\n'; cat empty.edi; } > spaced.edi
+expect_exit 0 "$PROGRAM" spaced.edi
