@@ -72,8 +72,6 @@ fn Delimiters.first_characters(self, input: [u8], count: Size) -> Excerpt {
 
   var characters = List<u8>(), size = 0
   while size < input.size and characters.size < count {
-    invariant if is_plain(self) { characters + unwrapped(input[size..]) == unwrapped(input) }
-
     if not @is_line_wrap(input[size]) { characters.push(input[size]) }
     size += 1
   }
@@ -199,7 +197,6 @@ pub fn split(input: [u8], edit findings: Findings) -> List<Segment> {
   var at = if input.starts_with(byte_order_mark) { byte_order_mark.size } else { 0 }
   spec outcome = read(unwrapped(unmarked(input)), State {})
   while at < input.size {
-    invariant at <= input.size
     invariant outcome is none
       or is_plain(splitter.delimiters) and read(unwrapped(input[at..]), splitter.state()) == outcome
 

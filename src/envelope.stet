@@ -30,7 +30,6 @@ pub fn check(segments: [Segment], edit findings: Findings) {
 
   var checker = Checker {}, was_outside = false
   for at, segment in segments {
-    invariant findings.extends(old findings)
     invariant findings.has_error() or not was_outside
     invariant findings.has_error() or checker.message is none or checker.interchange is not none
     invariant findings.has_error()

@@ -56,7 +56,6 @@ fn Finding.line(self) -> Text {
   safe = replace_control_chars(text)
   proof printable_pieces_survive(text, safe)
   prove appears_at(text, if @severity == :error { "error: " } else { "warning: " }, 0)
-  prove text.contains(@message)
   safe
 }
 

@@ -22,9 +22,9 @@ proof fn printable_pieces_survive(text: Text, safe: Text) {
     piece_survives(text, safe, piece)
   }
 
+  // replace_control_chars speaks of Chars, and the lemmas on UTF-8 of code points.
   chars_are_code_points(text)
   chars_are_code_points(safe)
-  prove keeps_printable(text, safe)
 }
 
 proof fn chars_are_code_points(text: Str) {
@@ -39,29 +39,20 @@ proof fn piece_survives(text: [u8], safe: [u8], piece: [u8]) {
   require is_printable(piece), text.contains(piece)
   claim safe.contains(piece)
 
-  if piece.size == 0 {
-    prove appears_at(safe, piece, 0)
-  } else if range_list(0, text.size + 1).first_where(at => appears_at(text, piece, at))
-      is some(at) {
+  // An ASCII piece starts and ends between characters, so it's a run of the text's characters.
+  found = range_list(0, text.size + 1).first_where(at => appears_at(text, piece, at))
+  if piece.size > 0 and found is some(at) {
     (before, after) = (text[..at], text[at + piece.size..])
-    utf8_ascii(piece)
-    utf8_match(text, piece, at)
-    utf8_part(text, 0, at)
     prove text == before + (piece + after)
-    utf8_chars_join(before, piece + after)
-    utf8_chars_join(piece, after)
     printable_chars(piece)
 
+    // `safe` has the same run in the same place, and encoding that gives the piece back.
     chars = utf8_chars(safe)
     start = utf8_chars(before).size
     end = start + utf8_chars(piece).size
     prove chars[start..end] == utf8_chars(piece)
-    prove chars == chars[..start] + utf8_chars(piece) + chars[end..]
     encoding_joins(chars[..start] + utf8_chars(piece), chars[end..])
-    encoding_joins(chars[..start], utf8_chars(piece))
     utf8_round_trips_text(safe)
-    utf8_round_trips_text(piece)
-    prove appears_at(safe, piece, utf8_of_chars(chars[..start]).size)
   }
 }
 

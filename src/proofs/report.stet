@@ -51,7 +51,6 @@ proof fn clash_is_an_error(
   shared_space = if twenty_at.bay % 2 == 1 { twenty_at } else { forty_at }
   prove occupancy.occupies(listed[long], shared_space)
     and occupancy.occupies(listed[short], shared_space)
-  prove long != short
   prove occupancy.are_reported(listed, validated.findings)
   prove any finding in validated.findings.all {
     occupancy.is_clash_error(finding, listed[long], listed[short])
