@@ -14,8 +14,9 @@ part proofs/report
 
 pub data Report { text: Text, is_valid: Bool }
 
-// The input as it was read, and all that's wrong with it.
-data Validated { segments: List<Segment>, plans: List<Plan>, findings: Findings }
+// The input as it was read, and all that's wrong with it. Only claims need the segments, and
+// keeping them while the report is laid out would take half as much memory again.
+data Validated { segments: ProofOnly<List<Segment>>, plans: List<Plan>, findings: Findings }
 
 spec fn holds_what_was_sent(validated: Validated) -> Bool {
   segments = validated.segments
@@ -50,7 +51,7 @@ fn validate(input: [u8]) -> Validated {
     occupancy.report_clashes(plan.containers, edit findings)
   }
 
-  Validated { segments, plans, findings }
+  Validated { segments: proof_only(segments), plans, findings }
 }
 
 spec fn prints(text: Text, finding: Finding) -> Bool {
