@@ -16,7 +16,13 @@ pub data Container {
   discharge_port: Text = "",
 }
 
-pub fn Container.length(self) -> Length { Length.from_size_type(@size_type) }
+pub fn Container.length(self) -> Length {
+  // The claims about clashes rely on this.
+  claim (result is :forty | :forty_five)
+    == (@size_type.starts_with("4") or @size_type.starts_with("L"))
+
+  Length.from_size_type(@size_type)
+}
 
 pub spec fn name_for(number: Text, segment: Int) -> [u8] {
   if number.is_blank() {

@@ -12,6 +12,8 @@ data Options {
 Options is cli.Cli { file as "FILE" }
 
 fn main() -> u8 {
+  claim after io.Reader.read_all(_) returned bytes { report.build(bytes) called }
+
   // The report is what's written, and its verdict is the exit code unless the writing fails.
   claim every report.build(_) returned built {
     result == 3 or result == if built.is_valid { 0 } else { 1 }
