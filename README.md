@@ -54,16 +54,21 @@ line or an unreadable file, and 3 if the output couldn't be written.
 
 ## What's proved, and what's tested
 
-Proved, for any run that finishes:
+The proofs cover any run that finishes. That no input causes a crash is only tested, on damaged
+messages.
 
-- The splitter puts escaped text whole into the current field and splits nothing, with any
-  delimiters. Reading UNA, and skipping line breaks and padding, are only tested.
-- Each EQD or EQA segment becomes exactly one container in a plan, with the number that was sent.
-- Given their positions and size-types, a forty-footer and a twenty-footer in the same row and tier
-  of adjoining bays are found in one clash. So are any two containers that claim the same space, and
-  a clash holds only containers that claim its space. Attached equipment claims none.
+| Rule | What's proved | Where the proof stops, and tests take over |
+|-|-|-|
+| An escaped delimiter never splits a field | Whole segments read back with exactly the fields that were sent, in UTF-8 or Latin-1. That holds with any number of UNAs, blanks between segments, a byte-order mark first and line breaks anywhere | A bad UNA, or one with no release character or with a letter, blank or line break as a delimiter. A last segment that's cut short. A release character before one that doesn't need it. In all of these, only the handling of one byte at a time is proved |
+| A container is read as it was sent | Each EQD or EQA becomes exactly one container, in its own message's plan, with its number, its size-type and the latest position. Only an EQA is attached | Weights, ports, the kind of equipment and the heading |
+| A forty-footer beside a twenty-footer is always reported, naming both | If one message has such a pair of EQDs, one error line names both, and the verdict is INVALID. Any other two containers that claim a space get an error that names both, too | The rest of the line's wording. How a number is shown if it isn't printable ASCII |
+| There are no false clashes | There's one clash error for each space that's claimed more than once, and no other | That its wording names nobody else |
+| No container drops out | Each has exactly one row, with its name, among the rows made for its plan's list, and that list is in the report | Laying those rows out as a table, and their other columns |
+| A message that's cut short or has an error never passes | It's an error unless the last segment is UNZ, and each UNH has a UNT with the right count. Every finding is printed. The verdict is VALID just when none is an error, and the exit code follows it unless it's 3 | Finding every other error: input that ends inside a segment or after UNA, references, headers, missing or unreadable positions and weights, duplicates and wrong lengths. That a sound message gets no error |
+| A container is drawn where it's stowed | Which containers are in each space | All of the drawing |
 
-Only tested: the envelope checks, reading positions, weights and a size-type's length, the
-checks on numbers and lengths, that damaged input causes no crash, and all of the printing. The
-printed list, diagrams and clashes are compared with a plain model on generated plans, and the built
-program is run on 100,000 containers.
+The printed list, diagrams, clashes, errors and verdict are compared with a plain model. It generates
+up to three messages, with every length, wrong bays, shared positions, and attached and unplaced
+equipment. The built program is run on 100,000 containers.
+
+`stet prove --list-claims` prints the claims themselves. Their longer proofs are in src/proofs/.
