@@ -59,11 +59,11 @@ messages.
 
 | Rule | What's proved | Where the proof stops, and tests take over |
 |-|-|-|
-| An escaped delimiter never splits a field | Whole segments read back with exactly the fields that were sent, in UTF-8 or Latin-1. That holds with any number of UNAs, blanks between segments, a byte-order mark first and line breaks anywhere | A bad UNA, or one with no release character or with a letter, blank or line break as a delimiter. A last segment that's cut short. A release character before one that doesn't need it. In all of these, only the handling of one byte at a time is proved |
+| An escaped delimiter never splits a field | Whole segments read back with exactly the fields that were sent, in UTF-8 or Latin-1. That holds with any number of UNAs, blanks between segments, a byte-order mark first and line breaks anywhere | A bad UNA, or one with no release character or with a letter, blank or line break as a delimiter. A last segment that's cut short. A release character before one that doesn't need it. There, it's only proved that a released byte which reaches the splitter joins its field |
 | A container is read as it was sent | Each EQD or EQA becomes exactly one container, in its own message's plan, with its number, its size-type and the latest position. Only an EQA is attached | Weights, ports, the kind of equipment and the heading |
 | A forty-footer beside a twenty-footer is always reported, naming both | If one message has such a pair of EQDs, one error line names both, and the verdict is INVALID. Any other two containers that claim a space get an error that names both, too | The rest of the line's wording. How a number is shown if it isn't printable ASCII |
-| There are no false clashes | There's one clash error for each space that's claimed more than once, and no other | That its wording names nobody else |
-| No container drops out | Each has exactly one row, with its name, among the rows made for its plan's list, and that list is in the report | Laying those rows out as a table, and their other columns |
+| There are no false clashes | Checking a plan adds one error for each space that's claimed more than once, and no other | That its wording names nobody else, and that no other step reports a clash |
+| No container drops out | Making rows from containers gives each exactly one, with its name. Each plan's list is in the report | The step between those, which asks for the rows and lays them out as a table. The other columns |
 | A message that's cut short or has an error never passes | It's an error unless the last segment is UNZ, and each UNH has a UNT with the right count. Every finding is printed. The verdict is VALID just when none is an error, and the exit code follows it unless it's 3 | Finding every other error: input that ends inside a segment or after UNA, references, headers, missing or unreadable positions and weights, duplicates and wrong lengths. That a sound message gets no error |
 | A container is drawn where it's stowed | Which containers are in each space | All of the drawing |
 
