@@ -88,6 +88,12 @@ test "a line break anywhere in two interchanges changes nothing" {
   expect report.is_valid and report == build(whole)
 }
 
+test "an interchange with no UNA has the usual release character, whatever came before it" {
+  first = "UNA:+.{each(" ", "\\")} '{message([])}"
+  report = build(first + message([Placed { bay: 2, row: 1, is_on_deck: true }]))
+  expect report.text.contains("\n0020182   BOX+0:'?   42G1   40 ft")
+}
+
 test "a message that's cut short is invalid, and lists the containers that arrived" {
   received = valid[..each(0..valid.trim_end().size)]
   report = build(received)
