@@ -264,7 +264,17 @@ spec fn written(parts: [Part], delimiters: Delimiters) -> [u8] {
   match first {
     :advice(characters) => "UNA".bytes + characters + written(parts[1..], advised(characters))
     :blank(byte) => [byte] + written(parts[1..], delimiters)
-    :segment(elements) => written_segment(elements, delimiters) + written(parts[1..], delimiters)
+    :segment(elements) => written_segment(elements, delimiters)
+      + written(parts[1..], delimiters_after(decoded_segment(elements), delimiters))
+  }
+}
+
+// A UNA is for one interchange, so whoever writes the next begins with the usual delimiters.
+spec fn delimiters_after(segment: [[[u8]]], delimiters: Delimiters) -> Delimiters {
+  if segment.size > 0 and segment[0].size > 0 and segment[0][0] == "UNZ" {
+    usual
+  } else {
+    delimiters
   }
 }
 
@@ -303,7 +313,7 @@ spec fn are_well_formed(parts: [Part], delimiters: Delimiters) -> Bool {
     :segment(elements) => elements.size > 0
       and elements.all(fields => fields.size > 0)
       and can_start_segment(written_segment(elements, delimiters))
-      and are_well_formed(parts[1..], delimiters)
+      and are_well_formed(parts[1..], delimiters_after(decoded_segment(elements), delimiters))
   }
 }
 

@@ -129,7 +129,7 @@ type Piece = Int where 0 <= it < pieces.size
 type Field = List<Piece> where it.size <= 5
 type Fields = List<Field> where 1 <= it.size <= 3
 type SentElements = List<Fields> where it.size <= 3
-data Sent { new_advice: Advice?, is_indented: Bool, elements: SentElements }
+data Sent { new_advice: Advice?, is_indented: Bool, is_trailer: Bool, elements: SentElements }
 
 // A line break can only be data if it's a delimiter, since otherwise it's a wrap.
 fn Advice.plain(self, field: [Piece]) -> Text {
@@ -155,13 +155,14 @@ test "escaped fields read back with any UNAs, padding and line wraps" (
   var input = List<u8>(), expected = List<List<List<Text>>>(), advice = Advice.usual
   for sent in segments {
     can_wrap = advice != :newline and sent.new_advice != :newline
-    var bytes = List<u8>(), elements: List<List<Text>> = [["UNH"]]
+    tag = if sent.is_trailer { "UNZ" } else { "UNH" }
+    var bytes = List<u8>(), elements: List<List<Text>> = [[tag]]
     if sent.new_advice is some(next) {
       advice = next
       bytes.extend("UNA{advice.characters}")
     }
 
-    bytes.extend(if sent.is_indented { "  UNH" } else { "UNH" })
+    bytes.extend(if sent.is_indented { "  {tag}" } else { tag })
     for fields in sent.elements {
       texts = fields.map(field => advice.plain(field))
       for at, text in texts {
@@ -181,6 +182,7 @@ test "escaped fields read back with any UNAs, padding and line wraps" (
 
     input.append(bytes)
     expected.push(elements)
+    if sent.is_trailer { advice = :usual }
   }
 
   var findings = Findings {}
