@@ -167,7 +167,11 @@ fn Splitter.end_element(edit self) {
 fn Splitter.end_segment(edit self) {
   @end_element()
   elements = replace(edit @elements, [])
-  @segments.push(Segment { number: @segments.size + 1, elements })
+  segment = Segment { number: @segments.size + 1, elements }
+
+  // A UNA only holds for its own interchange.
+  if segment.tag() == "UNZ" { @delimiters = Delimiters {} }
+  @segments.push(segment)
 }
 
 fn Splitter.is_between_segments(self) -> Bool {

@@ -37,7 +37,7 @@ spec fn State.fed(self, byte: u8) -> State {
   if byte == @delimiters.component { return State { ..self, components, field: [] } }
   elements = @elements + [components]
   if byte == @delimiters.element { return State { ..self, elements, components: [], field: [] } }
-  State { delimiters: @delimiters, segments: @segments + [elements] }
+  State { delimiters: delimiters_after(elements, @delimiters), segments: @segments + [elements] }
 }
 
 // Returns none at a UNA that the claim on `split` doesn't cover.
@@ -105,7 +105,7 @@ proof fn segment_is_read(elements: [[[u8]]], rest: [u8], state: State) {
   require not state.is_between_segments()
     or can_start_segment(written_segment(elements, state.delimiters) + rest)
   claim read(written_segment(elements, state.delimiters) + rest, state) == read(rest, State {
-    delimiters: state.delimiters,
+    delimiters: delimiters_after(state.elements + decoded_segment(elements), state.delimiters),
     segments: state.segments + [state.elements + decoded_segment(elements)],
   })
 
@@ -144,11 +144,12 @@ proof fn parts_are_read(parts: [Part], state: State) {
       :blank(_) => parts_are_read(parts[1..], state)
       :segment(elements) => {
         own = written_segment(elements, state.delimiters)
-        rest = written(parts[1..], state.delimiters)
+        delimiters = delimiters_after(decoded_segment(elements), state.delimiters)
+        rest = written(parts[1..], delimiters)
         prove can_start_segment(own + rest)
         segment_is_read(elements, rest, state)
         parts_are_read(parts[1..], State {
-          ..state,
+          delimiters,
           segments: state.segments + [decoded_segment(elements)],
         })
       }
