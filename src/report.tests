@@ -94,6 +94,12 @@ test "an interchange with no UNA has the usual release character, whatever came 
   expect report.text.contains("\n0020182   BOX+0:'?   42G1   40 ft")
 }
 
+test "free text that looks like a UNA doesn't hide the clash after it" {
+  load = [Placed { bay: 2, row: 1, is_on_deck: true }, Placed { bay: 3, row: 1, is_on_deck: true }]
+  report = build(message(load).replace("SMDG22'", "SMDG22'FTX+AAA+++D'UNA ROSSA'"))
+  expect report.text.contains("clash in 0030182: {name(0)} (40 ft at 0020182) and {name(1)} (20 ft")
+}
+
 test "a message that's cut short is invalid, and lists the containers that arrived" {
   received = valid[..each(0..valid.trim_end().size)]
   report = build(received)
