@@ -100,6 +100,22 @@ test "free text that looks like a UNA doesn't hide the clash after it" {
   expect report.text.contains("clash in 0030182: {name(0)} (40 ft at 0020182) and {name(1)} (20 ft")
 }
 
+// Each of these begins with a letter or a space.
+const words: List<Text> = [" ", " 12", " ,5", "R", "O", "SS", "ble", "x-"]
+type Word = Int where 0 <= it < words.size
+
+test "a stray segment of words loses no container, even if it begins with UNA" (
+  drawn: List<Word>,
+  place: u8,
+  has_own_line: Bool,
+) {
+  stray = "UNA{drawn.map(word => words[word]).join("")}'{if has_own_line { "\n" } else { "" }}"
+  var lines = valid.lines().map(line => "{line}\n")
+  lines.insert(Int(place) % lines.size, stray)
+  report = build(lines.join(""))
+  expect not report.is_valid and report.text.contains("\n6 units listed, 0 not placed.")
+}
+
 test "a message that's cut short is invalid, and lists the containers that arrived" {
   received = valid[..each(0..valid.trim_end().size)]
   report = build(received)
