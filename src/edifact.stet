@@ -34,12 +34,15 @@ data Delimiters {
 const advice_size = 6  // The characters that follow "UNA"
 const byte_order_mark: [u8; 3] = [0xEF, 0xBB, 0xBF]
 
-// Reads the characters after "UNA". Returns none if they're cut short or use a delimiter twice.
+// Reads the characters after "UNA". Returns none if they're cut short, use a delimiter twice, or
+// are more likely to be words, as in D'UNA ROSSA with its apostrophe unescaped.
 fn Delimiters.from_advice(advice: [u8]) -> Delimiters? {
   claim if is_plain_advice(advice) { result == advised(advice) }
 
   [component, element, _, release, _, terminator] = advice else return none
-  if Set.of([component, element, release, terminator]).size < 4 { return none }
+  chosen = [component, element, release, terminator]
+  if Set.of(chosen).size < 4 or chosen.any(byte => byte.is_letter()) { return none }
+  if [component, element, terminator].has(' ') { return none }
   Delimiters {
     component,
     element,
@@ -206,20 +209,20 @@ pub fn split(input: [u8], edit findings: Findings) -> List<Segment> {
 
     if splitter.is_between_segments()
         and splitter.delimiters.leading_advice(input[at..]) is some(advice) {
-      match Delimiters.from_advice(advice.characters) {
-        some(delimiters) => {
-          splitter.delimiters = delimiters
-          segments_before_advice = splitter.segments.size
-        }
-        none => findings.error(none, "UNA doesn't give four different delimiters, and is ignored")
+      if Delimiters.from_advice(advice.characters) is some(delimiters) {
+        splitter.delimiters = delimiters
+        segments_before_advice = splitter.segments.size
+        at += advice.size
+        continue
       }
 
-      at += advice.size
-    } else {
-      is_padding = splitter.is_between_segments() and splitter.delimiters.is_padding(input[at])
-      if not is_padding { splitter.feed(input[at]) }
-      at += 1
+      // It's read as an ordinary segment, since its six characters may run into the next one.
+      findings.error(splitter.segments.size + 1, "UNA doesn't give four usable delimiters")
     }
+
+    is_padding = splitter.is_between_segments() and splitter.delimiters.is_padding(input[at])
+    if not is_padding { splitter.feed(input[at]) }
+    at += 1
   }
 
   if not splitter.is_between_segments() {

@@ -46,10 +46,12 @@ test "a line break that UNA needs as a delimiter is one" {
   expect shown("UNA:+.? \nUN\nA:+\n") == ["UN", "A/|"]
 }
 
-test "a bad UNA is reported" {
-  error = "error: UNA doesn't give four different delimiters, and is ignored"
-  expect shown("UNA++.? 'FTX+A:B'") == ["FTX|A/B", error]
-  expect shown("UNA:+") == [error]
+test "a bad UNA is reported, and read as an ordinary segment" {
+  error = "error: segment 1: UNA doesn't give four usable delimiters"
+  expect shown("UNA++.? 'FTX+A:B'") == ["UNA||. ", "FTX|A/B", error]
+  expect shown("UNA:+.?'UNB'FTX+A:B'") == ["UNA/|.'UNB", "FTX|A/B", error]
+  expect shown("UNA 12,56'FTX+A:B'") == ["UNA 12,56", "FTX|A/B", error]
+  expect shown("UNA:+") == ["UNA/|", error, "error: segment 1: the input ends without a terminator"]
 }
 
 test "a segment that's cut short is reported and kept" {
