@@ -128,6 +128,11 @@ test "a second interchange that's cut short is invalid, even just after its UNA"
   expect not build(valid + second[..each(1..second.size)]).is_valid
 }
 
+test "a UNA that begins no interchange is an error" {
+  expect not build("UNA:+.? 'UNA:+.? '{valid}").is_valid
+  expect not build(valid.replace("BGM", "UNA:+.? 'BGM")).is_valid
+}
+
 test "any bytes can be spliced in, and no control character is printed" (
   place: u16,
   noise: List<u8>,
