@@ -128,6 +128,24 @@ test "a second interchange that's cut short is invalid, even just after its UNA"
   expect not build(valid + second[..each(1..second.size)]).is_valid
 }
 
+test "an interchange that's cut short anywhere isn't hidden by a whole one after it" {
+  whole = "UNA:+.? '\n{valid.trim_end()}"
+  next = if each(false, true) { whole } else { valid }
+  received = whole[..each(1..whole.size)]
+
+  // A UNA that's followed by an interchange with none is that interchange's own.
+  is_whole = received.trim_end() == "UNA:+.? '" and next == valid
+  expect build(received + next).is_valid == is_whole
+}
+
+test "a UNA is only valid just before UNB" {
+  var lines = valid.repeat(2).lines()
+  at = each(0..=lines.size)
+  is_before_header = lines.get(at) is some(next) and next.starts_with("UNB")
+  lines.insert(at, "UNA:+.? '")
+  expect build(lines.join("\n")).is_valid == is_before_header
+}
+
 test "a UNA that begins no interchange is an error" {
   expect not build("UNA:+.? 'UNA:+.? '{valid}").is_valid
   expect not build(valid.replace("BGM", "UNA:+.? 'BGM")).is_valid
