@@ -27,7 +27,7 @@
 - A UNA holds until UNZ. An interchange with no UNA of its own has the usual delimiters.
 - A UNA is an error if it repeats a delimiter, makes one of a letter, or makes a space a separator or
   the terminator. It's then read and counted as an ordinary segment, and changes no delimiter.
-- A UNA with no segment after it is an error, since the input was cut short.
+- A UNA is an error unless UNB comes next. Its delimiters are still used.
 - A field that isn't UTF-8 is read as Latin-1.
 - A last segment with no terminator is an error, and is still read.
 - Anything in an even bay claims both odd bays beside it, even a twenty-footer, which is an error

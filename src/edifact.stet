@@ -3,8 +3,11 @@ import ./findings { Findings }
 
 part proofs/edifact
 
-// `number` counts the input's segments from 1, leaving out UNA. Element 0 holds the tag.
-pub data Segment { number: Int, elements: List<List<Text>> }
+pub data Segment {
+  number: Int,                 // counts the input's segments from 1, leaving out UNA
+  elements: List<List<Text>>,  // element 0 holds the tag
+  follows_advice: Bool,        // there's a UNA just before it
+}
 
 // EDIFACT lets a sender leave off empty fields at the end, so a field that's absent is empty.
 pub fn Segment.field(self, element: Size, component: Size = 0) -> Str {
@@ -124,6 +127,7 @@ type Splitter {
   components: List<Text> = [],
   field: List<u8> = [],
   is_released: Bool = false,
+  follows_advice: Bool = false,
 }
 
 fn Splitter.feed(edit self, byte: u8) {
@@ -170,7 +174,8 @@ fn Splitter.end_element(edit self) {
 fn Splitter.end_segment(edit self) {
   @end_element()
   elements = replace(edit @elements, [])
-  segment = Segment { number: @segments.size + 1, elements }
+  segment = Segment { number: @segments.size + 1, elements, follows_advice: @follows_advice }
+  @follows_advice = false
 
   // A UNA only holds for its own interchange.
   if segment.tag() == "UNZ" { @delimiters = Delimiters {} }
@@ -200,7 +205,7 @@ pub fn split(input: [u8], edit findings: Findings) -> List<Segment> {
     parts_are_read(parts, State {})
   }
 
-  var splitter = Splitter {}, segments_before_advice: Size? = none
+  var splitter = Splitter {}
   var at = if input.starts_with(byte_order_mark) { byte_order_mark.size } else { 0 }
   spec outcome = read(unwrapped(unmarked(input)), State {})
   while at < input.size {
@@ -210,8 +215,9 @@ pub fn split(input: [u8], edit findings: Findings) -> List<Segment> {
     if splitter.is_between_segments()
         and splitter.delimiters.leading_advice(input[at..]) is some(advice) {
       if Delimiters.from_advice(advice.characters) is some(delimiters) {
+        if splitter.follows_advice { findings.error(none, "a UNA is followed by another UNA") }
         splitter.delimiters = delimiters
-        segments_before_advice = splitter.segments.size
+        splitter.follows_advice = true
         at += advice.size
         continue
       }
@@ -231,10 +237,8 @@ pub fn split(input: [u8], edit findings: Findings) -> List<Segment> {
     findings.error(splitter.segments.size, "the input ends {ending}")
   }
 
-  // The envelope checks never see UNA, so they can't tell that another interchange had begun.
-  if segments_before_advice == splitter.segments.size {
-    findings.error(none, "the input ends just after UNA")
-  }
+  // The envelope checks only see a UNA through the segment after it.
+  if splitter.follows_advice { findings.error(none, "the input ends just after UNA") }
 
   splitter.segments
 }

@@ -42,6 +42,10 @@ pub fn check(segments: [Segment], edit findings: Findings) {
 
     if edit checker.message is some(message) { message.count += 1 }
 
+    if segment.follows_advice and segment.tag() != "UNB" {
+      findings.error(segment.number, "there's a UNA before this segment, which isn't UNB")
+    }
+
     var is_outside = false
     match segment.tag() {
       "UNB" => checker.open_interchange(segment, edit findings)
