@@ -183,6 +183,17 @@ test "the list is in order of position, however that was written" {
   expect rows.map(line => line[10..11]).join("") == "ABC"
 }
 
+test "a row with an overlong field is listed whole and in order, and widens no other" {
+  long = "B".repeat(100)
+  report = build("LOC+147+0010182'EQD+CN+A'LOC+147+0030182'EQD+CN+{long}'LOC+147+0050182'EQD+CN+C'")
+  expect report.text.contains("""
+    Position  Container  Type  Length  kg  From  To  Note
+    0010182   A          -       ? ft   -  -     -
+    0030182  {long}  -  ? ft  -  -  -
+    0050182   C          -       ? ft   -  -     -
+    """)
+}
+
 test "the largest weights add up" {
   report = build("LOC+147+0010182'MEA+WT++KGM:999999999999999999'EQD'".repeat(10))
   expect report.text.contains("total 9,999,999,999,999,999,990 kg")
