@@ -194,6 +194,16 @@ test "a row with an overlong field is listed whole and in order, and widens no o
     """)
 }
 
+test "junk anywhere in a message is printed a few times at most, and not for each container" {
+  others = "LOC+147+0050182'MEA+WT++KGM:1'EQD+BB+CRANE'".repeat(40)
+  (start, _) = valid.cut_text("LOC+147+0010202")
+  at = each(0..start.size)
+  (little, much) = ("X", "X".repeat(1001))
+  growth = build(start[..at] + much + start[at..] + others).text.size
+    - build(start[..at] + little + start[at..] + others).text.size
+  expect growth <= 4 * 1000
+}
+
 test "the largest weights add up" {
   report = build("LOC+147+0010182'MEA+WT++KGM:999999999999999999'EQD'".repeat(10))
   expect report.text.contains("total 9,999,999,999,999,999,990 kg")
