@@ -41,5 +41,6 @@
 - Several EQDs after one LOC+147 all have that position, and the first has its weight.
 - Container numbers are compared without their spaces or case. Only equipment of kind CN has its
   number checked.
+- A row of the list with a field of over 60 bytes is printed whole, but isn't lined up with the rest.
 - There's one clash error for each contested space, so two forty-footers in one cell get two.
 - A reader that closes the output early, as a pager may, still gets the verdict as the exit code.

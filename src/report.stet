@@ -12,6 +12,8 @@ import ./occupancy
 
 part proofs/report
 
+const max_aligned_size = 60  // In bytes. No listed field of a sound message comes near it.
+
 pub data Report { text: Text, is_valid: Bool }
 
 // The input as it was read, and all that's wrong with it. Only claims need the segments, and
@@ -167,12 +169,33 @@ fn title(heading: Heading) -> Text {
   replace_control_chars("Message {or_dash(heading.reference else "")}: vessel {ship}, from {leg}")
 }
 
-// format_table replaces control characters.
 fn listing(listed: [Container]) -> Text {
   var rows: List<List<Text>> = [
     ["Position", "Container", "Type", "Length", "kg", "From", "To", "Note"],
   ]
   rows.append(rows_for(listed))
+  lay_out(rows)
+}
+
+// A row with an overlong field isn't lined up, since all the others would be padded to its width.
+fn lay_out(rows: [List<Text>]) -> Text {
+  aligned = as_table(rows.filter(columns => can_align(columns)))
+  var aligned_lines = aligned.split('\n'), lines = List<Text>()
+  for columns in rows {
+    if can_align(columns) {
+      lines.push(aligned_lines.next() else panic("a table has a line for each row"))
+    } else {
+      lines.push(as_table([columns]))
+    }
+  }
+
+  lines.join("\n")
+}
+
+fn can_align(columns: [Text]) -> Bool { columns.all(text => text.size <= max_aligned_size) }
+
+// format_table replaces control characters.
+fn as_table(rows: [List<Text>]) -> Text {
   unicode.format_table(rows, [:left, :left, :left, :right, :right]).trim_end()
 }
 
