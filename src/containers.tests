@@ -31,7 +31,7 @@ test "a container can't be aboard twice" {
 }
 
 test "unnumbered containers and breakbulk aren't duplicates" {
-  unnumbered = Container { ..sound, number: "" }
+  unnumbered = Container { ..sound, number: each("", "  ", "\t") }
   warning = "warning: segment 7: the container has no number"
   expect problems([unnumbered, unnumbered]) == "{warning}\n{warning}"
 
