@@ -50,7 +50,7 @@ pub fn check(containers: [Container], edit findings: Findings) {
     if container.kind != "CN" { continue }
 
     (segment, number) = (container.segment, container.number.replace(" ", "").upper_ascii())
-    if number.is_empty() {
+    if number.is_blank() {
       findings.warning(segment, "the container has no number")
       continue
     }
