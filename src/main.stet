@@ -19,6 +19,9 @@ fn main() -> u8 {
     result == 3 or result == if built.is_valid { 0 } else { 1 }
   }
 
+  // No path exits with 0 unchecked, except --help, which cli.report answers.
+  claim if result == 0 { report.build(_) returned _ or cli.report called }
+
   claim after report.build(_) returned _ { io.write_stdout called }
   claim before io.write_stdout(written) {
     last report.build(_) returned built and written == built.text.bytes
