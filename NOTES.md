@@ -3,6 +3,20 @@
 ## Open questions
 - **Which way does a forty-footer in an odd bay point?** The message can't say. It's an error, and
   the container is taken to claim its own bay and the odd bay on each side, so no clash is missed.
+- **Should a six-digit position be an error?** It's read as BBRRTT with a warning, as some senders
+  mean it. But 0150182 with its last digit lost is then 0015018, so its clash with a forty-footer at
+  0140182 is missed, and the plan is VALID. It could be an error, and still be placed.
+- **Should a container of another length in an odd bay be an error?** A 30 or 48-footer (32G1, M5G1),
+  or a 45-footer with the old code 9500, gets a warning and claims only that bay. So it's VALID with
+  a twenty-footer in the next. It could be treated as a forty-footer is.
+- **Is `KGM:24,000` 24 kg?** EDIFACT has no thousands separator, so that's how it's read, with no
+  warning, even if UNA makes the decimal mark a point. A weight of 0 passes too. A warning would
+  need a least weight, or a rule that the mark has to be UNA's.
+- **Should an EQD with an empty or unknown kind be an error?** Only kind CN has its number checked,
+  so a container that's sent twice as `EQD++…` or `EQD+cn+…` is VALID. The list does show the kind.
+- **May breakbulk share a cell with the flat rack under it?** As two EQDs, they're a clash.
+- **Should a DOS end-of-file mark, or a second file's byte-order mark, be ignored?** Both are errors,
+  so joining two sound files that each have the mark gives INVALID.
 - **May two half-height containers share a cell?** Heights aren't read, so they're a clash.
 - **Where does the deck begin?** A message has no ship's profile. Ships start at tier 72, 80 or 82,
   so tiers from 70 up are drawn on deck. This changes no check.

@@ -26,6 +26,7 @@ unknown or wrong for its bay, and `XXXX` is a clash. A weight of `--` is unknown
 
 It carries on after every error, and prints the findings last. Segments count from 1, not counting
 UNA. A container with no readable position is listed as `NOT PLACED`, and can't be checked for clashes.
+One whose EQD is lost in a damaged segment can't be listed at all, and only the errors show it.
 
 It exits with 0 if there are no errors (warnings are allowed), 1 if there are, 2 for a bad command
 line or an unreadable file, and 3 if the output couldn't be written.
@@ -34,7 +35,7 @@ line or an unreadable file, and 3 if the output couldn't be written.
 
 | Segments | What's read and checked |
 |-|-|
-| UNA | Delimiters and the release character |
+| UNA | One interchange's delimiters and release character, and that UNB comes next |
 | UNB, UNZ, UNH, UNT | Pairing, required fields, counts, references, and the message's type and version |
 | LOC+147 | The position, BBBRRTT, which needs a weight and equipment |
 | MEA+WT, MEA+VGM | The weight, in KGM or LBR |
@@ -49,7 +50,7 @@ line or an unreadable file, and 3 if the output couldn't be written.
   oversize cargo.** Any other tag is an error, including UNG and UNE.
 - Whether the heading's segments are present, their order, and the order within a position's group.
 - Lengths other than 20, 40 and 45 ft (size-types that begin with 2, 4 and L) get a warning, and are
-  placed by their bay alone. Ro-Ro positions are errors.
+  placed by their bay alone. Ro-Ro positions, which have eight digits, are errors.
 - Heights, stack weights, stability, and whether a container has anything under it.
 
 ## What's proved, and what's tested
@@ -59,12 +60,12 @@ messages.
 
 | Rule | What's proved | Where the proof stops, and tests take over |
 |-|-|-|
-| An escaped delimiter never splits a field | Whole segments read back with exactly the fields that were sent, in UTF-8 or Latin-1. That holds with any number of UNAs, blanks between segments, a byte-order mark first and line breaks anywhere | A bad UNA, or one with no release character or with a letter, blank or line break as a delimiter. A last segment that's cut short. A release character before one that doesn't need it. There, it's only proved that a released byte which reaches the splitter joins its field |
+| An escaped delimiter never splits a field | Whole segments read back with exactly the fields that were sent, in UTF-8 or Latin-1. That holds for any number of interchanges, each with its own UNA or none, with blanks between segments, a byte-order mark first and line breaks anywhere | A bad UNA, or one with no release character or with a blank or line break as a delimiter. A last segment that's cut short. A release character before one that doesn't need it. There, it's only proved that a released byte which reaches the splitter joins its field |
 | A container is read as it was sent | Each EQD or EQA becomes exactly one container, in its own message's plan, with its number, its size-type and the latest position. Only an EQA is attached | Weights, ports, the kind of equipment and the heading |
 | A forty-footer beside a twenty-footer is always reported, naming both | If one message has such a pair of EQDs, one error line names both, and the verdict is INVALID. Any other two containers that claim a space get an error that names both, too | The rest of the line's wording. How a number is shown if it isn't printable ASCII |
 | There are no false clashes | Checking a plan adds one error for each space that's claimed more than once, and no other | That its wording names nobody else, and that no other step reports a clash |
 | No container drops out | Making rows from containers gives each exactly one, with its name. Each plan's list is in the report | The step between those, which asks for the rows and lays them out as a table. The other columns |
-| A message that's cut short or has an error never passes | It's an error unless the last segment is UNZ, and each UNH has a UNT with the right count. Every finding is printed. The verdict is VALID just when none is an error, and the exit code follows it unless it's 3 | Finding every other error: input that ends inside a segment or after UNA, references, headers, missing or unreadable positions and weights, duplicates and wrong lengths. That a sound message gets no error |
+| A message that's cut short or has an error never passes | It's an error unless the last segment is UNZ, and each UNH has a UNT with the right count. Every finding is printed. The verdict is VALID just when none is an error, and the exit code follows it unless it's 3 | Finding every other error: input that ends inside a segment, a bad or misplaced UNA, references, headers, missing or unreadable positions and weights, duplicates and wrong lengths. That a sound message gets no error |
 | A container is drawn where it's stowed | Which containers are in each space | All of the drawing |
 
 The printed list, diagrams, clashes, errors and verdict are compared with a plain model. It generates
