@@ -96,6 +96,7 @@ pub proof fn forty_beside_twenty_is_a_clash(
 
   claim any _, claimants in clashes(containers) { claimants.has(forty) and claimants.has(twenty) }
 
+  // Whichever of the two is in an odd bay is in a space that the other fills too.
   shared_space = if twenty_at.bay % 2 == 1 { twenty_at } else { forty_at }
   prove occupies(containers[forty], shared_space) and occupies(containers[twenty], shared_space)
 }

@@ -63,11 +63,7 @@ proof fn field_is_read(field: [u8], rest: [u8], state: State) {
     == read(rest, State { ..state, field: state.field + field })
 
   if field.size > 0 {
-    prove escaped(field, state.delimiters)
-      == escaped(field[..1], state.delimiters) + escaped(field[1..], state.delimiters)
-    tail = escaped(field[1..], state.delimiters) + rest
     next = State { ..state, field: state.field + [field[0]] }
-    prove read(escaped(field, state.delimiters) + rest, state) == read(tail, next)
     field_is_read(field[1..], rest, next)
   }
 }
