@@ -209,6 +209,39 @@ test "the largest weights add up" {
   expect report.text.contains("total 9,999,999,999,999,999,990 kg")
 }
 
+// A sound message around these groups. Each is a position, a weight in KGM and an EQD's fields.
+// The first EQD is segment 11, and each of the others is five further on.
+fn stowing(groups: [(Str, Str, Str)]) -> Text {
+  var text = "UNB+UNOA:2+A+B+270106:0800+9'UNH+1+BAPLIE:D:95B:UN:SMDG22'BGM++1+9'"
+  text += "TDT+20+7E+++EXL:172:20+++PXYZ:103:ZZZ:ORION'LOC+5+NLRTM'LOC+61+GBFXT'"
+  for (position, weight, equipment) in groups {
+    text += "LOC+147+{position}::5'MEA+WT++KGM:{weight}'LOC+9+NLRTM'LOC+11+SGSIN'EQD+{equipment}'"
+  }
+
+  text + "UNT+{groups.size * 5 + 6}+1'UNZ+1+9'"
+}
+
+test "a position that lost a digit is an error, and its container is still placed" {
+  report = build(stowing([
+    ("0140182", "26000", "CN+TSTU0000014+42G1"),
+    ("015018", "9000", "CN+TSTU0000020+22G1"),
+  ]))
+  expect not report.is_valid
+  expect drawn_marks(report.text)
+    == Map.of_pairs([("0015018", "[ 9]"), ("0130182", "<26>"), ("0150182", "<26>")])
+  expect report.text.ends_with("""
+    0015018   TSTU0000020  22G1   20 ft   9,000  NLRTM  SGSIN
+    0140182   TSTU0000014  42G1   40 ft  26,000  NLRTM  SGSIN
+
+    2 units listed, 0 not placed. Known weights total 35,000 kg.
+    Segments not read: BGM (1)
+
+    error: segment 12: position "015018" has only six digits, and is read as 0015018
+    INVALID: 1 error, 0 warnings
+
+    """)
+}
+
 // The rest of this file is a model of whole interchanges, sound or not. It's written from NOTES.md
 // and README.md, and shares no code with the program.
 table SizeType | code: Str | feet: Int? {
