@@ -66,12 +66,14 @@ pub fn read_plans(segments: [Segment], edit findings: Findings) -> List<Plan> {
     entries_in(result, message) == entries_sent(segments, segments.size, message)
   }
 
+  claim has_whole_positions(segments) or findings.has_error()
   claim findings.extends(old findings)
 
   var plans = List<Plan>(), plan = Plan {}, stowage: Stowage? = none
   for at, segment in segments {
     invariant equipment_read(plans) + identities(plan.containers) == equipment_sent(segments[..at])
     invariant plans.size == message_at(segments, at)
+    invariant has_whole_positions(segments[..at]) or findings.has_error()
     invariant (plan.heading.reference is none) == (headers_before(segments, at) == 0)
     invariant entries(plan.containers) == entries_sent(segments, at, plans.size)
     invariant every message: Size {
@@ -106,6 +108,17 @@ pub fn read_plans(segments: [Segment], edit findings: Findings) -> List<Plan> {
 
   if plan.heading.reference is not none or not plan.containers.is_empty() { plans.push(plan) }
   plans
+}
+
+// Every LOC+147 gives seven digits, whether or not anything is stowed there.
+pub spec fn has_whole_positions(segments: [Segment]) -> Bool {
+  every segment in segments {
+    if segment.tag() == "LOC" and segment.field(1) == "147" { is_seven_digits(segment.field(2)) }
+  }
+}
+
+spec fn is_seven_digits(position: [u8]) -> Bool {
+  position.size == 7 and position.all(byte => byte is '0'..='9')
 }
 
 spec data Identity { segment: Int, number: Text }
@@ -233,6 +246,7 @@ fn read_stowage(location: Segment, following: [Segment], edit findings: Findings
 // Some senders drop the bay's first zero. Placing those containers lets their clashes be found.
 fn read_cell(location: Segment, edit findings: Findings) -> Cell? {
   claim result == cell_at(location.field(2))
+  claim is_seven_digits(location.field(2)) or findings.has_error()
 
   (position, format) = (location.field(2), location.field(2, 2))
   cell = (Cell.parse(position) else Cell.parse("0{position}")) else {

@@ -41,6 +41,7 @@ fn validate(input: [u8]) -> Validated {
 
   claim holds_what_was_sent(result) and reports_every_clash(result)
   claim envelope.is_complete(result.segments) or result.findings.has_error()
+  claim baplie.has_whole_positions(result.segments) or result.findings.has_error()
 
   var findings = Findings {}
   segments = edifact.split(input, edit findings)
@@ -63,6 +64,7 @@ spec fn prints(text: Text, finding: Finding) -> Bool {
 pub fn build(input: [u8]) -> Report {
   spec found = validate(input).findings
   claim result.is_valid == not found.has_error()
+  claim if result.is_valid { baplie.has_whole_positions(validate(input).segments) }
   claim every finding in found.all { prints(result.text, finding) }
   claim result.text.ends_with(verdict(found) + "\n")
   claim every plan in validate(input).plans {
