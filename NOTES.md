@@ -3,9 +3,6 @@
 ## Open questions
 - **Which way does a forty-footer in an odd bay point?** The message can't say. It's an error, and
   the container is taken to claim its own bay and the odd bay on each side, so no clash is missed.
-- **Should a six-digit position be an error?** It's read as BBRRTT with a warning, as some senders
-  mean it. But 0150182 with its last digit lost is then 0015018, so its clash with a forty-footer at
-  0140182 is missed, and the plan is VALID. It could be an error, and still be placed.
 - **Should a container of another length in an odd bay be an error?** A 30 or 48-footer (32G1, M5G1),
   or a 45-footer with the old code 9500, gets a warning and claims only that bay. So it's VALID with
   a twenty-footer in the next. It could be treated as a forty-footer is.
@@ -31,6 +28,7 @@
 4. No container silently drops out: each is in the list once, however damaged its details are.
 5. A container is drawn where it's stowed, and a forty-footer in both bays that it fills.
 6. A message that was cut short, or has any other error, never passes as valid.
+7. A plan is never VALID unless every position in it has seven digits.
 
 ## Other rules
 - Line breaks are ignored everywhere, even after a release character or inside UNA, unless UNA makes
@@ -50,8 +48,8 @@
   a comma in one is a decimal mark.
 - Each message is its own plan, and containers in different messages never clash. Segments outside
   any message are an error, and join the message before them, or else the first.
-- A six-digit position is read as BBRRTT, with a warning. One whose format code isn't 5 (ISO) is read
-  as ISO if it can be, also with a warning.
+- A six-digit position is an error, and is placed as BBRRTT. One of seven digits whose format code
+  isn't 5 (ISO) is read as ISO if it can be, with a warning.
 - Several EQDs after one LOC+147 all have that position, and the first has its weight.
 - Container numbers are compared without their spaces or case. Only equipment of kind CN has its
   number checked.

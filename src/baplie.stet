@@ -243,7 +243,8 @@ fn read_stowage(location: Segment, following: [Segment], edit findings: Findings
   }
 }
 
-// Some senders drop the bay's first zero. Placing those containers lets their clashes be found.
+// Six digits may lack the bay's first zero, as some senders write it, or any other digit. So that's
+// an error, but placing the container lets more of its clashes be found.
 fn read_cell(location: Segment, edit findings: Findings) -> Cell? {
   claim result == cell_at(location.field(2))
   claim is_seven_digits(location.field(2)) or findings.has_error()
@@ -254,7 +255,12 @@ fn read_cell(location: Segment, edit findings: Findings) -> Cell? {
     return none
   }
 
-  if position != cell.code() or format is not "" | "5" {
+  if position.size == 6 {
+    findings.error(
+      location.number,
+      "position \"{position}\" has only six digits, and is read as {cell.code()}",
+    )
+  } else if format is not "" | "5" {
     findings.warning(location.number, "{excerpt(location)} is read as ISO position {cell.code()}")
   }
 

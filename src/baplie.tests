@@ -63,11 +63,17 @@ test "segments that are misplaced or unknown are reported" {
   ]
 }
 
-test "a position that's nearly ISO is used, with a warning" {
-  location = each("LOC+147+020182", "LOC+147+0020182::ZZZ")
-  (plans, problems) = parsed("{location}'EQD+CN+A'MEA+WT++KGM:1'")
+test "a position in another format is read as ISO, with a warning" {
+  (plans, problems) = parsed("LOC+147+0020182::ZZZ'EQD+CN+A'MEA+WT++KGM:1'")
   expect plans[0].containers[0].cell == Cell { bay: 2, row: 1, tier: 82 }
-  expect problems == ["warning: segment 1: \"{location}\" is read as ISO position 0020182"]
+  expect problems == [`warning: segment 1: "LOC+147+0020182::ZZZ" is read as ISO position 0020182`]
+}
+
+test "a six-digit position is used, with one error, whatever its format" {
+  (plans, problems) = parsed("LOC+147+020182{each("", "::5", "::ZZZ")}'EQD+CN+A'MEA+WT++KGM:1'")
+  expect plans[0].containers[0].cell == Cell { bay: 2, row: 1, tier: 82 }
+  expect problems
+    == [`error: segment 1: position "020182" has only six digits, and is read as 0020182`]
 }
 
 test "each message is a plan, and containers outside one are kept" {

@@ -358,7 +358,8 @@ fn Draft.add_group(edit self, group: Group, group_tonnes: Int) -> List<Aboard> {
   if group.first is some(size_type) { units.insert(0, Unit { size_type, is_attached: false }) }
   if group.location != :missing {
     @segments.push("LOC+147+{written}::5")
-    for is_fault in [place is none, not group.is_weighed, units.all(unit => unit.is_attached)] {
+    is_unsound = group.location is not :iso(_, _)
+    for is_fault in [is_unsound, not group.is_weighed, units.all(unit => unit.is_attached)] {
       if is_fault { @faults.push(@segments.size) }
     }
 
