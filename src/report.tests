@@ -242,6 +242,65 @@ test "a position that lost a digit is an error, and its container is still place
     """)
 }
 
+test "a 45-footer with the old code, in an odd bay, clashes with the next bay's container" {
+  report = build(stowing([
+    ("0130182", "26000", "CN+TSTU0000014+9500"),
+    ("0150182", "9000", "CN+TSTU0000020+22G1"),
+  ]))
+  expect not report.is_valid
+  expect drawn_marks(report.text)
+    == Map.of_pairs([("0110182", "?26?"), ("0130182", "?26?"), ("0150182", "XXXX")])
+  expect report.text.ends_with("""
+    error: segment 11: TSTU0000014 is 45 ft and needs an even bay, but is at 0130182
+    error: segment 16: clash in 0150182: TSTU0000014 (45 ft at 0130182) and TSTU0000020 (20 ft at 0150182)
+    INVALID: 2 errors, 0 warnings
+
+    """)
+}
+
+test "lengths from 30 to 53 ft are listed and drawn as long, and only another gets a warning" {
+  report = build(stowing([
+    ("0020182", "14000", "CN+TSTU0000014+32G1"),
+    ("0020282", "15000", "CN+TSTU0000020+9500"),
+    ("0020382", "16000", "CN+TSTU0000035+M5G1"),
+    ("0020482", "17000", "CN+TSTU0000040+N5G1"),
+    ("0020184", "18000", "CN+TSTU0000056+P5G1"),
+    ("0010102", "5000", "CN+TSTU0000061+12G1"),
+  ]))
+  expect report.text.ends_with("""
+    [12] 20 ft   <12> 30 ft or more, in both its bays   ?12? length in doubt   XXXX clash
+
+    Bay 001
+          04   02   01   03
+      84   .    .  <18>   .
+      82 <17> <15> <14> <16>
+    deck ===================
+      02   .    .  ? 5?   .
+
+    Bay 003
+          04   02   01   03
+      84   .    .  <18>   .
+      82 <17> <15> <14> <16>
+    deck ===================
+      02   .    .    .    .
+
+    Position  Container    Type  Length      kg  From   To     Note
+    0010102   TSTU0000061  12G1    ? ft   5,000  NLRTM  SGSIN
+    0020182   TSTU0000014  32G1   30 ft  14,000  NLRTM  SGSIN
+    0020184   TSTU0000056  P5G1   53 ft  18,000  NLRTM  SGSIN
+    0020282   TSTU0000020  9500   45 ft  15,000  NLRTM  SGSIN
+    0020382   TSTU0000035  M5G1   48 ft  16,000  NLRTM  SGSIN
+    0020482   TSTU0000040  N5G1   49 ft  17,000  NLRTM  SGSIN
+
+    6 units listed, 0 not placed. Known weights total 85,000 kg.
+    Segments not read: BGM (1)
+
+    warning: segment 36: TSTU0000061 has size-type "12G1", whose length isn't known
+    VALID: 0 errors, 1 warning
+
+    """)
+}
+
 // The rest of this file is a model of whole interchanges, sound or not. It's written from NOTES.md
 // and README.md, and shares no code with the program.
 table SizeType | code: Str | feet: Int? {
