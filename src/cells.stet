@@ -41,6 +41,11 @@ pub table Length | label: Str | is_long: Bool {
   unknown        | "? ft"     | false
 }
 
+// The size-types of 30 ft or more.
+pub spec fn is_long_type(code: [u8]) -> Bool {
+  code.size > 0 and code[0] is '3' | '4' | '9' | 'L' | 'M' | 'N' | 'P'
+}
+
 // An ISO 6346 size-type code, such as 22G1, begins with the length.
 pub fn Length.from_size_type(code: Str) -> Length {
   claim (result == :twenty) == code.starts_with("2")
@@ -76,8 +81,17 @@ pub fn spaces(cell: Cell, length: Length) -> List<Cell> {
   taken
 }
 
+// A twenty-footer is in a long container's way if it's in the next bay on either side. From an odd
+// bay, the next odd bay counts too.
+pub spec fn adjoins(long: Cell, twenty: Cell) -> Bool {
+  apart = max(twenty.bay - long.bay, long.bay - twenty.bay)
+  long.row == twenty.row
+    and long.tier == twenty.tier
+    and (apart == 1 or apart == 2 and long.bay % 2 == 1)
+}
+
 pub spec fn fills(cell: Cell, length: Length, space: Cell) -> Bool {
-  reach = if length is :forty | :forty_five { 2 } else { 1 }
+  reach = if length.is_long { 2 } else { 1 }
   space.row == cell.row
     and space.tier == cell.tier
     and space.bay % 2 == 1

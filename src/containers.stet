@@ -18,8 +18,7 @@ pub data Container {
 
 pub fn Container.length(self) -> Length {
   // The claims about clashes rely on this.
-  claim (result is :forty | :forty_five)
-    == (@size_type.starts_with("4") or @size_type.starts_with("L"))
+  claim result.is_long == cells.is_long_type(@size_type)
 
   Length.from_size_type(@size_type)
 }

@@ -80,25 +80,24 @@ fn clashes(containers: [Container]) -> Map<Cell, List<Size>> {
 }
 
 // The specification's rule, in its own terms.
-pub proof fn forty_beside_twenty_is_a_clash(
+pub proof fn long_beside_twenty_is_a_clash(
   containers: [Container],
-  forty: Size,
+  long: Size,
   twenty: Size,
-  forty_at: Cell,
+  long_at: Cell,
   twenty_at: Cell,
 ) {
-  require forty < containers.size and twenty < containers.size
-  require containers[forty].size_type.starts_with("4") and containers[forty].cell == forty_at
+  require long < containers.size and twenty < containers.size
+  require cells.is_long_type(containers[long].size_type) and containers[long].cell == long_at
   require containers[twenty].size_type.starts_with("2") and containers[twenty].cell == twenty_at
-  require not containers[forty].is_attached and not containers[twenty].is_attached
-  require forty_at.row == twenty_at.row and forty_at.tier == twenty_at.tier
-  require twenty_at.bay == forty_at.bay - 1 or twenty_at.bay == forty_at.bay + 1
+  require not containers[long].is_attached and not containers[twenty].is_attached
+  require cells.adjoins(long_at, twenty_at)
 
-  claim any _, claimants in clashes(containers) { claimants.has(forty) and claimants.has(twenty) }
+  claim any _, claimants in clashes(containers) { claimants.has(long) and claimants.has(twenty) }
 
   // Whichever of the two is in an odd bay is in a space that the other fills too.
-  shared_space = if twenty_at.bay % 2 == 1 { twenty_at } else { forty_at }
-  prove occupies(containers[forty], shared_space) and occupies(containers[twenty], shared_space)
+  shared_space = if twenty_at.bay % 2 == 1 { twenty_at } else { long_at }
+  prove occupies(containers[long], shared_space) and occupies(containers[twenty], shared_space)
 }
 
 pub spec fn names(text: [u8], container: Container) -> Bool {

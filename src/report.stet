@@ -91,53 +91,52 @@ pub fn build(input: [u8]) -> Report {
 }
 
 // The specification's rule, from the segments that were sent to the text that's printed.
-pub proof fn forty_beside_twenty_is_printed(
+pub proof fn long_beside_twenty_is_printed(
   input: [u8],
-  forty: Size,
+  long: Size,
   twenty: Size,
-  forty_at: Cell,
+  long_at: Cell,
   twenty_at: Cell,
 ) {
   spec segments = validate(input).segments
 
-  require are_side_by_side(segments, forty, twenty, forty_at, twenty_at)
+  require are_side_by_side(segments, long, twenty, long_at, twenty_at)
 
   claim if build(input) returns report {
     not report.is_valid and any line: Text {
       report.text.contains(line)
         and not line.has('\n')
         and line.contains("error: ")
-        and quotes(line, segments[forty].field(2))
+        and quotes(line, segments[long].field(2))
         and quotes(line, segments[twenty].field(2))
     }
   }
 
-  clash_is_an_error(validate(input), forty, twenty, forty_at, twenty_at)
+  clash_is_an_error(validate(input), long, twenty, long_at, twenty_at)
 }
 
 spec fn are_side_by_side(
   segments: [Segment],
-  forty: Size,
+  long: Size,
   twenty: Size,
-  forty_at: Cell,
+  long_at: Cell,
   twenty_at: Cell,
 ) -> Bool {
-  forty < segments.size
+  long < segments.size
     and twenty < segments.size
-    and stows(segments, forty, "4", forty_at)
-    and stows(segments, twenty, "2", twenty_at)
-    and baplie.message_at(segments, forty) == baplie.message_at(segments, twenty)
-    and forty_at.row == twenty_at.row
-    and forty_at.tier == twenty_at.tier
-    and (twenty_at.bay == forty_at.bay - 1 or twenty_at.bay == forty_at.bay + 1)
+    and stows(segments, long, long_at)
+    and stows(segments, twenty, twenty_at)
+    and cells.is_long_type(segments[long].field(3))
+    and segments[twenty].field(3).starts_with("2")
+    and baplie.message_at(segments, long) == baplie.message_at(segments, twenty)
+    and cells.adjoins(long_at, twenty_at)
 }
 
-// The segment at `at` is an EQD of this length, under a LOC+147 for this cell.
-spec fn stows(segments: [Segment], at: Size, length_code: Str, cell: Cell) -> Bool {
+// The segment at `at` is an EQD, under a LOC+147 for this cell.
+spec fn stows(segments: [Segment], at: Size, cell: Cell) -> Bool {
   require at < segments.size
 
   segments[at].tag() == "EQD"
-    and segments[at].field(3).starts_with(length_code)
     and baplie.position_at(segments, at) is some(position)
     and baplie.cell_at(position) == cell
 }

@@ -308,7 +308,12 @@ table SizeType | code: Str | feet: Int? {
   dry_40       | "42G1"    | 40
   high_40      | "45R1"    | 40
   dry_45       | "L5G1"    | 45
-  dry_30       | "32G1"    | none
+  dry_30       | "32G1"    | 30
+  old_45       | "9500"    | 45
+  dry_48       | "M5G1"    | 48
+  dry_49       | "N5G1"    | 49
+  dry_53       | "P5G1"    | 53
+  dry_10       | "12G1"    | none
   absent       | ""        | none
 }
 
@@ -340,7 +345,7 @@ data Aboard {
   tonnes: Int?,
 }
 
-fn Aboard.is_long(self) -> Bool { @unit.size_type.feet is some(40 | 45) }
+fn Aboard.is_long(self) -> Bool { @unit.size_type.feet is some(feet) and feet >= 30 }
 
 fn Aboard.is_misplaced(self) -> Bool {
   (bay, _) = @place else return false

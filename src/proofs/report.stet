@@ -23,36 +23,36 @@ proof fn equipment_is_listed(segments: [Segment], at: Int, count: Int) {
 
 proof fn clash_is_an_error(
   validated: Validated,
-  forty: Size,
+  long: Size,
   twenty: Size,
-  forty_at: Cell,
+  long_at: Cell,
   twenty_at: Cell,
 ) {
   spec segments = validated.segments
 
   require holds_what_was_sent(validated) and reports_every_clash(validated)
-  require are_side_by_side(segments, forty, twenty, forty_at, twenty_at)
+  require are_side_by_side(segments, long, twenty, long_at, twenty_at)
 
   claim any finding in validated.findings.all {
     finding.severity == :error
-      and quotes(finding.message, segments[forty].field(2))
+      and quotes(finding.message, segments[long].field(2))
       and quotes(finding.message, segments[twenty].field(2))
   }
 
-  equipment_is_listed(segments, forty, segments.size)
+  equipment_is_listed(segments, long, segments.size)
   equipment_is_listed(segments, twenty, segments.size)
-  message = baplie.message_at(segments, forty)
+  message = baplie.message_at(segments, long)
   prove baplie.entries_in(validated.plans, message)
     == baplie.entries_sent(segments, segments.size, message)
   listed = validated.plans[message].containers
-  (long, short) = (index_in_plan(validated, forty), index_in_plan(validated, twenty))
-  prove baplie.entries(listed)[long] == baplie.entry_at(segments, forty)
-  prove baplie.entries(listed)[short] == baplie.entry_at(segments, twenty)
-  shared_space = if twenty_at.bay % 2 == 1 { twenty_at } else { forty_at }
-  prove occupancy.occupies(listed[long], shared_space)
-    and occupancy.occupies(listed[short], shared_space)
+  (long_index, twenty_index) = (index_in_plan(validated, long), index_in_plan(validated, twenty))
+  prove baplie.entries(listed)[long_index] == baplie.entry_at(segments, long)
+  prove baplie.entries(listed)[twenty_index] == baplie.entry_at(segments, twenty)
+  shared_space = if twenty_at.bay % 2 == 1 { twenty_at } else { long_at }
+  prove occupancy.occupies(listed[long_index], shared_space)
+    and occupancy.occupies(listed[twenty_index], shared_space)
   prove occupancy.are_reported(listed, validated.findings)
   prove any finding in validated.findings.all {
-    occupancy.is_clash_error(finding, listed[long], listed[short])
+    occupancy.is_clash_error(finding, listed[long_index], listed[twenty_index])
   }
 }
