@@ -3,9 +3,6 @@
 ## Open questions
 - **Which way does a forty-footer in an odd bay point?** The message can't say. It's an error, and
   the container is taken to claim its own bay and the odd bay on each side, so no clash is missed.
-- **Should a container of another length in an odd bay be an error?** A 30 or 48-footer (32G1, M5G1),
-  or a 45-footer with the old code 9500, gets a warning and claims only that bay. So it's VALID with
-  a twenty-footer in the next. It could be treated as a forty-footer is.
 - **Is `KGM:24,000` 24 kg?** EDIFACT has no thousands separator, so that's how it's read, with no
   warning, even if UNA makes the decimal mark a point. A weight of 0 passes too. A warning would
   need a least weight, or a rule that the mark has to be UNA's.
@@ -21,12 +18,12 @@
   segment layouts come from general knowledge of the format.
 
 ## Rules that must always hold
-1. A forty-footer that shares a row and tier with a twenty-footer in either adjoining bay is always
-   reported, naming both. So are any other two containers that claim the same space.
+1. A container of 30 ft or more that shares a row and tier with a twenty-footer in either adjoining
+   bay is always reported, naming both. So are any other two containers that claim the same space.
 2. Containers that don't claim the same space are never reported as a clash.
 3. An escaped delimiter never splits a field.
 4. No container silently drops out: each is in the list once, however damaged its details are.
-5. A container is drawn where it's stowed, and a forty-footer in both bays that it fills.
+5. A container is drawn where it's stowed, and one of 30 ft or more in both bays that it fills.
 6. A message that was cut short, or has any other error, never passes as valid.
 7. A plan is never VALID unless every position in it has seven digits.
 

@@ -20,7 +20,7 @@ The first example prints [examples/clash.txt](examples/clash.txt), which include
     INVALID: 1 error, 0 warnings
 
 Each odd bay that holds anything is drawn from astern. `[23]` is a twenty-footer of 23 tonnes, and
-`<26>` is a 40 or 45-footer, which shows in both bays that it fills. `?12?` has a length that's
+`<26>` is 30 ft or more, and shows in both bays that it fills. `?12?` has a length that's
 unknown or wrong for its bay, and `XXXX` is a clash. A weight of `--` is unknown, and `++` is over
 99 tonnes. A message doesn't give the hull's shape, so a dot may not be a real cell.
 
@@ -49,8 +49,9 @@ line or an unreadable file, and 3 if the output couldn't be written.
   counted, under "Segments not read". So **VALID says nothing about dangerous goods, reefers or
   oversize cargo.** Any other tag is an error, including UNG and UNE.
 - Whether the heading's segments are present, their order, and the order within a position's group.
-- Lengths other than 20, 40 and 45 ft (size-types that begin with 2, 4 and L) get a warning, and are
-  placed by their bay alone. Ro-Ro positions, which have eight digits, are errors.
+- Lengths other than 20, 30, 40, 45, 48, 49 and 53 ft (size-types that begin with 2, 3, 4, L or 9, M,
+  N and P) get a warning, and are placed by their bay alone. Ro-Ro positions, which have eight digits,
+  are errors.
 - Heights, stack weights, stability, and whether a container has anything under it.
 
 ## What's proved, and what's tested
@@ -62,7 +63,7 @@ messages.
 |-|-|-|
 | An escaped delimiter never splits a field | Whole segments read back with exactly the fields that were sent, in UTF-8 or Latin-1. That holds for any number of interchanges, each with its own UNA or none, with blanks between segments, a byte-order mark first and line breaks anywhere | A bad UNA, or one with no release character or with a blank or line break as a delimiter. A last segment that's cut short. A release character before one that doesn't need it. There, it's only proved that a released byte which reaches the splitter joins its field |
 | A container is read as it was sent | Each EQD or EQA becomes exactly one container, in its own message's plan, with its number, its size-type and the latest position. Only an EQA is attached | Weights, ports, the kind of equipment and the heading |
-| A forty-footer beside a twenty-footer is always reported, naming both | If one message has such a pair of EQDs, one error line names both, and the verdict is INVALID. Any other two containers that claim a space get an error that names both, too | The rest of the line's wording. How a number is shown if it isn't printable ASCII |
+| A container of 30 ft or more beside a twenty-footer is always reported, naming both | If one message has such a pair of EQDs, one error line names both, and the verdict is INVALID. That includes a long container in an odd bay, with the twenty-footer in the next odd bay. Any other two containers that claim a space get an error that names both, too | The rest of the line's wording. How a number is shown if it isn't printable ASCII |
 | There are no false clashes | Checking a plan adds one error for each space that's claimed more than once, and no other | That its wording names nobody else, and that no other step reports a clash |
 | No container drops out | Making rows from containers gives each exactly one, with its name. Each plan's list is in the report | The step between those, which asks for the rows and lays them out as a table. The other columns |
 | A message that's cut short or has an error never passes | It's an error unless the last segment is UNZ, and each UNH has a UNT with the right count. Every finding is printed. The verdict is VALID just when none is an error, and the exit code follows it unless it's 3 | Finding every other error: input that ends inside a segment, a bad or misplaced UNA, references, headers, missing or unreadable positions and weights, duplicates and wrong lengths. That a sound message gets no error |

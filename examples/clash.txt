@@ -1,7 +1,7 @@
 Message 1: vessel L'ETOILE, voyage 014E, from NLRTM to GBFXT
 
 Bays are seen from astern, with port on the left. Cells show tonnes.
-[12] 20 ft   <12> 40 or 45 ft, in both its bays   ?12? length in doubt   XXXX clash
+[12] 20 ft   <12> 30 ft or more, in both its bays   ?12? length in doubt   XXXX clash
 
 Bay 001
       04   02   01   03

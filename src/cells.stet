@@ -36,8 +36,12 @@ pub fn Cell.code(self) -> Text { "{@bay.zero_pad(3)}{@row.zero_pad(2)}{@tier.zer
 
 pub table Length | label: Str | is_long: Bool {
   twenty         | "20 ft"    | false
+  thirty         | "30 ft"    | true
   forty          | "40 ft"    | true
   forty_five     | "45 ft"    | true
+  forty_eight    | "48 ft"    | true
+  forty_nine     | "49 ft"    | true
+  fifty_three    | "53 ft"    | true
   unknown        | "? ft"     | false
 }
 
@@ -46,16 +50,20 @@ pub spec fn is_long_type(code: [u8]) -> Bool {
   code.size > 0 and code[0] is '3' | '4' | '9' | 'L' | 'M' | 'N' | 'P'
 }
 
-// An ISO 6346 size-type code, such as 22G1, begins with the length.
+// An ISO 6346 size-type code, such as 22G1, begins with the length. 9 is the old code for 45 ft.
 pub fn Length.from_size_type(code: Str) -> Length {
   claim (result == :twenty) == code.starts_with("2")
   claim (result == :forty) == code.starts_with("4")
-  claim (result == :forty_five) == code.starts_with("L")
+  claim (result == :forty_five) == (code.starts_with("L") or code.starts_with("9"))
 
   match code.get(0) {
     some('2') => :twenty
+    some('3') => :thirty
     some('4') => :forty
-    some('L') => :forty_five
+    some('L' | '9') => :forty_five
+    some('M') => :forty_eight
+    some('N') => :forty_nine
+    some('P') => :fifty_three
     else => :unknown
   }
 }

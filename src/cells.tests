@@ -12,8 +12,9 @@ test "a position reads back from its code" (cell: Cell) { expect Cell.parse(cell
 test "only the first character of a size-type is the length" {
   expect Length.from_size_type(each("22G1", "2210")) == :twenty
   expect Length.from_size_type(each("42G1", "45R1")) == :forty
-  expect Length.from_size_type("L5G1") == :forty_five
-  expect Length.from_size_type(each("", "32G1")) == :unknown
+  expect Length.from_size_type(each("L5G1", "9500")) == :forty_five
+  expect Length.from_size_type("32G1") == :thirty
+  expect Length.from_size_type(each("", "12G1")) == :unknown
 }
 
 test "the bays that a container takes up" {

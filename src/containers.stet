@@ -69,10 +69,7 @@ pub fn check(containers: [Container], edit findings: Findings) {
 fn Container.check_length(self, edit findings: Findings) {
   length = @length()
   if length == :unknown and @kind == "CN" {
-    findings.warning(
-      @segment,
-      "{@name()} has size-type \"{@size_type}\", which isn't 20, 40 or 45 ft",
-    )
+    findings.warning(@segment, "{@name()} has size-type \"{@size_type}\", whose length isn't known")
   }
 
   if @cell is some(cell) and length.is_wrong_for(cell.bay) {

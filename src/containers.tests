@@ -45,7 +45,7 @@ test "the length has to be known, and to suit the bay" {
   expect problems([Container { ..sound, cell: Cell.parse("0020182") }])
     == "error: segment 7: CSQU3054383 is 20 ft and needs an odd bay, but is at 0020182"
   expect problems([Container { ..sound, size_type: "" }])
-    == `warning: segment 7: CSQU3054383 has size-type "", which isn't 20, 40 or 45 ft`
+    == `warning: segment 7: CSQU3054383 has size-type "", whose length isn't known`
 }
 
 test "a container that's also attached to another is aboard twice" {

@@ -9,7 +9,7 @@ const margin = "    "
 
 const legend = """
   Bays are seen from astern, with port on the left. Cells show tonnes.
-  [12] 20 ft   <12> 40 or 45 ft, in both its bays   ?12? length in doubt   XXXX clash
+  [12] 20 ft   <12> 30 ft or more, in both its bays   ?12? length in doubt   XXXX clash
   """
 
 // The rows from port to starboard, and the tiers from the top down. All of a plan's bays share one
