@@ -301,6 +301,27 @@ test "lengths from 30 to 53 ft are listed and drawn as long, and only another ge
     """)
 }
 
+test "a container that's sent with a blank kind and again in lower case is aboard twice" {
+  report = build(stowing([
+    ("0010182", "12000", "+TSTU0000014+22G1"),
+    ("0010282", "12000", "cn+TSTU0000014+22G1"),
+    ("0010382", "3000", "te+TRAILER1+22G1"),
+  ]))
+  expect not report.is_valid
+  expect report.text.ends_with("""
+    0010182   TSTU0000014  22G1   20 ft  12,000  NLRTM  SGSIN
+    0010282   TSTU0000014  22G1   20 ft  12,000  NLRTM  SGSIN
+    0010382   TRAILER1     22G1   20 ft   3,000  NLRTM  SGSIN  kind TE
+
+    3 units listed, 0 not placed. Known weights total 27,000 kg.
+    Segments not read: BGM (1)
+
+    error: segment 16: TSTU0000014 is already in the plan, at segment 11
+    INVALID: 1 error, 0 warnings
+
+    """)
+}
+
 // The rest of this file is a model of whole interchanges, sound or not. It's written from NOTES.md
 // and README.md, and shares no code with the program.
 table SizeType | code: Str | feet: Int? {
