@@ -141,6 +141,7 @@ spec fn identities(listed: [Container]) -> [Identity] {
 pub spec data Entry {
   segment: Int,
   number: Text,
+  kind: [u8],
   size_type: Text,
   is_attached: Bool,
   position: Text,
@@ -151,6 +152,7 @@ pub spec fn entries(listed: [Container]) -> [Entry] {
   listed.map(container => Entry {
     segment: container.segment,
     number: container.number,
+    kind: container.kind.bytes,
     size_type: container.size_type,
     is_attached: container.is_attached,
     position: container.position,
@@ -178,11 +180,16 @@ pub spec fn entry_at(segments: [Segment], at: Int) -> Entry {
   Entry {
     segment: segments[at].number,
     number: segments[at].field(2),
+    kind: kind_for(segments[at].field(1)),
     size_type: segments[at].field(3),
     is_attached: segments[at].tag() == "EQA",
     position,
     cell: cell_at(position),
   }
+}
+
+spec fn kind_for(written: Str) -> [u8] {
+  if written.is_blank() { "CN".bytes } else { written.bytes.map(byte => byte.upper_ascii()) }
 }
 
 // Messages count from 0.

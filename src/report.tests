@@ -322,6 +322,16 @@ test "a container that's sent with a blank kind and again in lower case is aboar
     """)
 }
 
+test "a number is a duplicate just when both are containers, however their kinds are written" {
+  container_kinds: List<Text> = ["CN", "cn", "Cn", "cN", "", " ", "\t"]
+  kinds = container_kinds + ["BB", "bb", "te", "C", "CNN"]
+  (first, second) = (kinds[each(0..kinds.size)], kinds[each(0..kinds.size)])
+  tag = each("EQD", "EQA")
+  report = build("LOC+147+0010182'EQD+{first}+SAME'LOC+147+0030182'{tag}+{second}+SAME'")
+  expect report.text.contains("error: segment 4: SAME is already in the plan, at segment 2")
+    == (container_kinds.has(first) and container_kinds.has(second))
+}
+
 // The rest of this file is a model of whole interchanges, sound or not. It's written from NOTES.md
 // and README.md, and shares no code with the program.
 table SizeType | code: Str | feet: Int? {
@@ -338,6 +348,15 @@ table SizeType | code: Str | feet: Int? {
   absent       | ""        | none
 }
 
+table Kind        | code: Str | shown: Str {
+  container       | "CN"      | "CN"
+  lower_container | "cn"      | "CN"
+  blank           | ""        | "CN"
+  breakbulk       | "BB"      | "BB"
+  lower_breakbulk | "bb"      | "BB"
+  trailer         | "Te"      | "TE"
+}
+
 // Each pair of these differs in row, in tier or in both. A slot's `code` is RRTT.
 table Slot | code: Str {
   center   | "0002"
@@ -348,11 +367,11 @@ table Slot | code: Str {
 
 type EndBay = Int where 1 <= it <= 999 and (it <= 5 or it >= 998)
 type Location = iso(EndBay, Slot) | six_digits(SmallBay, Slot) | unreadable | missing
-data Unit { size_type: SizeType, is_attached: Bool }
+data Unit { kind: Kind, size_type: SizeType, is_attached: Bool }
 type Units = List<Unit> where it.size <= 2
 
 // A LOC+147 and what follows it. `first` is an EQD, unless there's none.
-data Group { location: Location, is_weighed: Bool, first: SizeType?, others: Units }
+data Group { location: Location, is_weighed: Bool, first: (Kind, SizeType)?, others: Units }
 type Groups = List<Group> where it.size <= 8
 type Messages = List<Groups> where 1 <= it.size <= 3
 
@@ -404,14 +423,11 @@ fn Aboard.row(self) -> Text {
 
   code = if @unit.size_type == :absent { "-" } else { @unit.size_type.code }
   weight = @tonnes.map(known => "{known},000") else "-"
-  note = match (@unit.is_attached, @place is none) {
-    (false, false) => ""
-    (true, false) => " attached"
-    (false, true) => " NOT PLACED"
-    (true, true) => " attached, NOT PLACED"
-  }
-
-  "{position} {@name} {code} {@length()} {weight} - -{note}"
+  var notes = List<Text>()
+  if @unit.kind.shown != "CN" { notes.push(" kind {@unit.kind.shown}") }
+  if @unit.is_attached { notes.push(" attached") }
+  if @place is none { notes.push(" NOT PLACED") }
+  "{position} {@name} {code} {@length()} {weight} - -{notes.join(",")}"
 }
 
 // An interchange as it's being written, with the segment of each error so far other than a clash.
@@ -440,7 +456,10 @@ fn Draft.add_group(edit self, group: Group, group_tonnes: Int) -> List<Aboard> {
   }
 
   var units = copy group.others, tonnes: Int? = none
-  if group.first is some(size_type) { units.insert(0, Unit { size_type, is_attached: false }) }
+  if group.first is some((kind, size_type)) {
+    units.insert(0, Unit { kind, size_type, is_attached: false })
+  }
+
   if group.location != :missing {
     @segments.push("LOC+147+{written}::5")
     is_unsound = group.location is not :iso(_, _)
@@ -458,7 +477,7 @@ fn Draft.add_group(edit self, group: Group, group_tonnes: Int) -> List<Aboard> {
   for unit in units {
     segment = @segments.size + 1
     tag = if unit.is_attached { "EQA" } else { "EQD" }
-    @segments.push("{tag}+CN+BOX?+{segment}?:?'??+{unit.size_type.code}")
+    @segments.push("{tag}+{unit.kind.code}+BOX?+{segment}?:?'??+{unit.size_type.code}")
     share = if unit.is_attached { none } else { tonnes.take() }
     one = Aboard { segment, name: name(segment), unit, written, place, tonnes: share }
     if group.location == :missing or one.is_misplaced() { @faults.push(segment) }
