@@ -6,8 +6,6 @@
 - **Is `KGM:24,000` 24 kg?** EDIFACT has no thousands separator, so that's how it's read, with no
   warning, even if UNA makes the decimal mark a point. A weight of 0 passes too. A warning would
   need a least weight, or a rule that the mark has to be UNA's.
-- **Should an EQD with an empty or unknown kind be an error?** Only kind CN has its number checked,
-  so a container that's sent twice as `EQD++…` or `EQD+cn+…` is VALID. The list does show the kind.
 - **May breakbulk share a cell with the flat rack under it?** As two EQDs, they're a clash.
 - **Should a DOS end-of-file mark, or a second file's byte-order mark, be ignored?** Both are errors,
   so joining two sound files that each have the mark gives INVALID.
@@ -50,6 +48,8 @@
 - Several EQDs after one LOC+147 all have that position, and the first has its weight.
 - Container numbers are compared without their spaces or case. Only equipment of kind CN has its
   number checked.
+- A kind, in EQD or EQA, is read and shown with a to z as capitals, and a blank one is CN. A kind
+  that isn't known is no error.
 - A row of the list with a field of over 60 bytes is printed whole, but isn't lined up with the rest.
 - There's one clash error for each contested space, so two forty-footers in one cell get two.
 - A reader that closes the output early, as a pager may, still gets the verdict as the exit code.

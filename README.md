@@ -62,7 +62,7 @@ messages.
 | Rule | What's proved | Where the proof stops, and tests take over |
 |-|-|-|
 | An escaped delimiter never splits a field | Whole segments read back with exactly the fields that were sent, in UTF-8 or Latin-1. That holds for any number of interchanges, each with its own UNA or none, with blanks between segments, a byte-order mark first and line breaks anywhere | A bad UNA, or one with no release character or with a blank or line break as a delimiter. A last segment that's cut short. A release character before one that doesn't need it. There, it's only proved that a released byte which reaches the splitter joins its field |
-| A container is read as it was sent | Each EQD or EQA becomes exactly one container, in its own message's plan, with its number, its size-type and the latest position. Only an EQA is attached | Weights, ports, the kind of equipment and the heading |
+| A container is read as it was sent | Each EQD or EQA becomes exactly one container, in its own message's plan, with its number, its kind (in capitals, or CN if it's blank), its size-type and the latest position. Only an EQA is attached | Weights, ports and the heading |
 | A container of 30 ft or more beside a twenty-footer is always reported, naming both | If one message has such a pair of EQDs, one error line names both, and the verdict is INVALID. That includes a long container in an odd bay, with the twenty-footer in the next odd bay. Any other two containers that claim a space get an error that names both, too | The rest of the line's wording. How a number is shown if it isn't printable ASCII |
 | There are no false clashes | Checking a plan adds one error for each space that's claimed more than once, and no other | That its wording names nobody else, and that no other step reports a clash |
 | No container drops out | Making rows from containers gives each exactly one, with its name. Each plan's list is in the report | The step between those, which asks for the rows and lays them out as a table. The other columns |

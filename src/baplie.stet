@@ -100,7 +100,11 @@ pub fn read_plans(segments: [Segment], edit findings: Findings) -> List<Plan> {
       :weight | :load_port | :discharge_port => if stowage is none {
         findings.error(segment.number, "{excerpt(segment)} has no position (LOC+147) before it")
       }
-      :equipment => plan.containers.push(read_equipment(segment, edit stowage, edit findings))
+      :equipment => {
+        container = read_equipment(segment, edit stowage, edit findings)
+        prove entries([container]) == [entry_at(segments, at)]
+        plan.containers.push(container)
+      }
       :unread => plan.unread.increment(unread_label(segment))
       :foreign => findings.error(segment.number, "{excerpt(segment)} isn't a BAPLIE 2.2 segment")
     }
@@ -283,7 +287,7 @@ fn read_equipment(segment: Segment, edit stowage: Stowage?, edit findings: Findi
   var container = Container {
     segment: segment.number,
     number: segment.field(2),
-    kind: segment.field(1),
+    kind: read_kind(segment.field(1)),
     is_attached: segment.tag() == "EQA",
     size_type: segment.field(3),
   }
@@ -301,6 +305,12 @@ fn read_equipment(segment: Segment, edit stowage: Stowage?, edit findings: Findi
   }
 
   container
+}
+
+fn read_kind(written: Str) -> Text {
+  claim result.bytes == kind_for(written)
+
+  if written.is_blank() { "CN" } else { written.upper_ascii() }
 }
 
 fn unread_label(segment: Segment) -> Text {

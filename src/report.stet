@@ -214,7 +214,7 @@ fn rows_for(listed: [Container]) -> List<List<Text>> {
 
 fn row(container: Container) -> List<Text> {
   var notes = List<Text>()
-  if container.kind != "CN" { notes.push("kind {or_dash(container.kind)}") }
+  if container.kind != "CN" { notes.push("kind {container.kind}") }
   if container.is_attached { notes.push("attached") }
   if container.cell is none { notes.push("NOT PLACED") }
 
