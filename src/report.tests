@@ -332,6 +332,41 @@ test "a number is a duplicate just when both are containers, however their kinds
     == (container_kinds.has(first) and container_kinds.has(second))
 }
 
+test "a container's unlikely weight gets a warning, and is still drawn and totalled" {
+  report = build(stowing([
+    ("0010102", "24,000", "CN+TSTU0000014+22G1"),
+    ("0010202", "0", "CN+TSTU0000020+22G1"),
+    ("0010302", "999.5", "CN+TSTU0000035+22G1"),
+    ("0010402", "60000", "CN+TSTU0000040+22G1"),
+    ("0010182", "60001", "CN+TSTU0000056+22G1"),
+    ("0010282", "400", "BB+NLRTM00001"),
+  ]))
+  expect report.text.ends_with("""
+    Bay 001
+          04   02   01   03
+      82   .  ? 0? [60]   .
+    deck ===================
+      02 [60] [ 0] [ 0] [ 1]
+
+    Position  Container    Type  Length      kg  From   To     Note
+    0010102   TSTU0000014  22G1   20 ft      24  NLRTM  SGSIN
+    0010182   TSTU0000056  22G1   20 ft  60,001  NLRTM  SGSIN
+    0010202   TSTU0000020  22G1   20 ft       0  NLRTM  SGSIN
+    0010282   NLRTM00001   -       ? ft     400  NLRTM  SGSIN  kind BB
+    0010302   TSTU0000035  22G1   20 ft   1,000  NLRTM  SGSIN
+    0010402   TSTU0000040  22G1   20 ft  60,000  NLRTM  SGSIN
+
+    6 units listed, 0 not placed. Known weights total 121,425 kg.
+    Segments not read: BGM (1)
+
+    warning: segment 11: TSTU0000014 weighs 24 kg, which is unlikely for a container
+    warning: segment 16: TSTU0000020 weighs 0 kg, which is unlikely for a container
+    warning: segment 31: TSTU0000056 weighs 60,001 kg, which is unlikely for a container
+    VALID: 0 errors, 3 warnings
+
+    """)
+}
+
 // The rest of this file is a model of whole interchanges, sound or not. It's written from NOTES.md
 // and README.md, and shares no code with the program.
 table SizeType | code: Str | feet: Int? {
