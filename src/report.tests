@@ -367,6 +367,39 @@ test "a container's unlikely weight gets a warning, and is still drawn and total
     """)
 }
 
+// In pounds, 2,204 and 132,278 round to the limits, and the amounts beside them don't.
+test "a weight gets a warning just when it's a container's, and is listed outside the limits" {
+  (weights, listed, is_unlikely) = each(
+    ("MEA+WT++KGM:0'", "0", true),
+    ("MEA+WT++KGM:999.4'", "999", true),
+    ("MEA+WT++KGM:999,5'", "1,000", false),
+    ("MEA+WT++KGM:60000.4'", "60,000", false),
+    ("MEA+WT++KGM:60000.5'", "60,001", true),
+    ("MEA+WT++KGM:999999999999999999'", "999,999,999,999,999,999", true),
+    ("MEA+WT++LBR:2203'", "999", true),
+    ("MEA+WT++LBR:2204'", "1,000", false),
+    ("MEA+WT++LBR:132278'", "60,000", false),
+    ("MEA+WT++LBR:132279'", "60,001", true),
+    ("MEA+WT++KGM:24'MEA+VGM++KGM:24000'", "24,000", false),
+    ("MEA+WT++KGM:24000'MEA+VGM++KGM:24'", "24", true),
+    ("MEA+WT++KGM:x'", "-", false),
+  )
+  kind = each("CN", "cn", "", "BB", "TE")
+  (number, shown) = each(("BOX", "BOX"), ("", "(unnumbered, segment 2)"))
+  equipment = "EQD+{kind}+{number}+{each("22G1", "")}'"
+
+  // The equipment after the first has no weight of its own.
+  report = build("LOC+147+{each("0010182", "AFT")}'{equipment}{weights}EQA+CN+A'EQD+CN+B'")
+  expect report.text.contains(" ft  {listed.pad_start(2)}  ")
+  warnings = report.text.lines().filter(line => line.contains(" weighs ")).join("\n")
+  expect warnings
+    == if is_unlikely and kind is not "BB" | "TE" {
+      "warning: segment 2: {shown} weighs {listed} kg, which is unlikely for a container"
+    } else {
+      ""
+    }
+}
+
 // The rest of this file is a model of whole interchanges, sound or not. It's written from NOTES.md
 // and README.md, and shares no code with the program.
 table SizeType | code: Str | feet: Int? {
