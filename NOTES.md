@@ -3,9 +3,6 @@
 ## Open questions
 - **Which way does a forty-footer in an odd bay point?** The message can't say. It's an error, and
   the container is taken to claim its own bay and the odd bay on each side, so no clash is missed.
-- **Is `KGM:24,000` 24 kg?** EDIFACT has no thousands separator, so that's how it's read, with no
-  warning, even if UNA makes the decimal mark a point. A weight of 0 passes too. A warning would
-  need a least weight, or a rule that the mark has to be UNA's.
 - **May breakbulk share a cell with the flat rack under it?** As two EQDs, they're a clash.
 - **Should a DOS end-of-file mark, or a second file's byte-order mark, be ignored?** Both are errors,
   so joining two sound files that each have the mark gives INVALID.
@@ -40,7 +37,9 @@
 - Anything in an even bay claims both odd bays beside it, even a twenty-footer, which is an error
   there. A container of unknown length in an odd bay claims only that bay.
 - A verified gross mass is used in place of a declared weight. Weights are rounded to kilograms, and
-  a comma in one is a decimal mark.
+  a comma in one is a decimal mark, whatever UNA says, so `KGM:24,000` is 24 kg.
+- A container (kind CN) whose listed weight is under 1,000 kg or over 60,000 kg gets a warning at its
+  EQD. That weight is still drawn and totalled.
 - Each message is its own plan, and containers in different messages never clash. Segments outside
   any message are an error, and join the message before them, or else the first.
 - A six-digit position is an error, and is placed as BBRRTT. One of seven digits whose format code

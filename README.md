@@ -38,7 +38,7 @@ line or an unreadable file, and 3 if the output couldn't be written.
 | UNA | One interchange's delimiters and release character, and that UNB comes next |
 | UNB, UNZ, UNH, UNT | Pairing, required fields, counts, references, and the message's type and version |
 | LOC+147 | The position, BBBRRTT, which needs a weight and equipment |
-| MEA+WT, MEA+VGM | The weight, in KGM or LBR |
+| MEA+WT, MEA+VGM | The weight, in KGM or LBR, and whether it's likely for a container |
 | EQD | The number, its check digit, duplicates, and whether the length suits the bay |
 | EQA | Attached equipment, such as bundled flat racks, which is listed but takes no space of its own |
 | TDT, LOC+5, 61, 9 and 11 | The vessel, voyage and ports, which are shown but not checked |
@@ -66,7 +66,7 @@ messages.
 | A container of 30 ft or more beside a twenty-footer is always reported, naming both | If one message has such a pair of EQDs, one error line names both, and the verdict is INVALID. That includes a long container in an odd bay, with the twenty-footer in the next odd bay. Any other two containers that claim a space get an error that names both, too | The rest of the line's wording. How a number is shown if it isn't printable ASCII |
 | There are no false clashes | Checking a plan adds one error for each space that's claimed more than once, and no other | That its wording names nobody else, and that no other step reports a clash |
 | No container drops out | Making rows from containers gives each exactly one, with its name. Each plan's list is in the report | The step between those, which asks for the rows and lays them out as a table. The other columns |
-| A message that's cut short or has an error never passes | It's an error unless the last segment is UNZ, and each UNH has a UNT with the right count. Every finding is printed. The verdict is VALID just when none is an error, and the exit code follows it unless it's 3 | Finding every other error: input that ends inside a segment, a bad or misplaced UNA, references, headers, missing or unreadable positions and weights, duplicates and wrong lengths. That a sound message gets no error |
+| A message that's cut short or has an error never passes | It's an error unless the last segment is UNZ, and each UNH has a UNT with the right count. Every finding is printed. The verdict is VALID just when none is an error, and the exit code follows it unless it's 3 | Finding every other error: input that ends inside a segment, a bad or misplaced UNA, references, headers, missing or unreadable positions and weights, duplicates and wrong lengths. Every warning. That a sound message gets no error |
 | A valid plan's positions all have seven digits | If any LOC+147 gives anything else, the verdict is INVALID | The error's wording |
 | A container is drawn where it's stowed | Which containers are in each space | All of the drawing |
 

@@ -2,6 +2,9 @@
 import ./cells { Cell, Length }
 import ./findings { Findings }
 
+const min_likely_kilograms = 1000
+const max_likely_kilograms = 60_000
+
 // Any piece of equipment: there's one for each EQD or EQA segment, whatever is wrong with it.
 pub data Container {
   segment: Int,
@@ -43,6 +46,7 @@ pub fn check(containers: [Container], edit findings: Findings) {
   var first_segments = Map<Text, Int>()
   for container in containers {
     if not container.is_attached { container.check_length(edit findings) }
+    container.check_weight(edit findings)
 
     // Other equipment has free-form references, and breakbulk repeats its own in each cell it
     // takes.
@@ -77,6 +81,16 @@ fn Container.check_length(self, edit findings: Findings) {
     findings.error(
       @segment,
       "{@name()} is {length.label} and needs an {needed} bay, but is at {cell.code()}",
+    )
+  }
+}
+
+fn Container.check_weight(self, edit findings: Findings) {
+  kilograms = @kilograms else return
+  if @kind == "CN" and not (min_likely_kilograms <= kilograms <= max_likely_kilograms) {
+    findings.warning(
+      @segment,
+      "{@name()} weighs {kilograms.with_commas()} kg, which is unlikely for a container",
     )
   }
 }
