@@ -400,6 +400,65 @@ test "a weight gets a warning just when it's a container's, and is listed outsid
     }
 }
 
+test "breakbulk on a flat rack is no clash, and is drawn as the rack with all of the weight" {
+  report = build(stowing([
+    ("0140182", "5300", "CN+TSTU0000014+42P3"),
+    ("0140182", "31300", "BB+NLRTM00001"),
+    ("0130282", "4000", "BB+NLRTM00002"),
+    ("0130282", "6000", "BB+NLRTM00003"),
+    ("0130282", "2700", "CN+TSTU0000020+2263"),
+  ]))
+  expect report.is_valid
+  expect drawn_marks(report.text)
+    == Map.of_pairs([("0130282", "[13]"), ("0130182", "<37>"), ("0150182", "<37>")])
+  expect report.text.ends_with("""
+    0130282   NLRTM00002   -       ? ft   4,000  NLRTM  SGSIN  kind BB
+    0130282   NLRTM00003   -       ? ft   6,000  NLRTM  SGSIN  kind BB
+    0130282   TSTU0000020  2263   20 ft   2,700  NLRTM  SGSIN
+    0140182   TSTU0000014  42P3   40 ft   5,300  NLRTM  SGSIN
+    0140182   NLRTM00001   -       ? ft  31,300  NLRTM  SGSIN  kind BB
+
+    5 units listed, 0 not placed. Known weights total 49,300 kg.
+    Segments not read: BGM (1)
+
+    VALID: 0 errors, 0 warnings
+
+    """)
+}
+
+test "a second flat rack is a clash in just the space that it shares, which names the cargo too" {
+  report = build(stowing([
+    ("0140182", "5300", "CN+TSTU0000014+42P3"),
+    ("0140182", "31300", "BB+NLRTM00001"),
+    ("0150182", "2700", "CN+TSTU0000020+22P1"),
+  ]))
+  expect drawn_marks(report.text) == Map.of_pairs([("0130182", "<37>"), ("0150182", "XXXX")])
+  expect report.text.ends_with("""
+    error: segment 16: clash in 0150182: TSTU0000014 (40 ft at 0140182) and NLRTM00001 (? ft at 0140182) and TSTU0000020 (20 ft at 0150182)
+    INVALID: 1 error, 0 warnings
+
+    """)
+}
+
+test "breakbulk clashes unless it has no size-type and is on a flat rack" {
+  report = build(stowing([
+    ("0010182", "9000", "CN+TSTU0000014+22G1"),
+    ("0010182", "4000", "BB+NLRTM00001"),
+    ("0010282", "5000", "BB+NLRTM00002"),
+    ("0010282", "6000", "BB+NLRTM00003"),
+    ("0010382", "2700", "CN+TSTU0000020+22P1"),
+    ("0010382", "7000", "BB+NLRTM00004+22G1"),
+  ]))
+  expect report.text.contains("\n  82   .  XXXX XXXX XXXX\n")
+  expect report.text.ends_with("""
+    error: segment 16: clash in 0010182: TSTU0000014 (20 ft at 0010182) and NLRTM00001 (? ft at 0010182)
+    error: segment 26: clash in 0010282: NLRTM00002 (? ft at 0010282) and NLRTM00003 (? ft at 0010282)
+    error: segment 36: clash in 0010382: TSTU0000020 (20 ft at 0010382) and NLRTM00004 (20 ft at 0010382)
+    INVALID: 3 errors, 0 warnings
+
+    """)
+}
+
 // The rest of this file is a model of whole interchanges, sound or not. It's written from NOTES.md
 // and README.md, and shares no code with the program.
 table SizeType | code: Str | feet: Int? {
