@@ -26,6 +26,14 @@ pub fn Container.length(self) -> Length {
   Length.from_size_type(@size_type)
 }
 
+// Cargo that has no box of its own.
+pub fn Container.is_breakbulk(self) -> Bool { @kind == "BB" and @size_type.is_blank() }
+
+// The third character of a size-type is the type. 6 is the old code for P, a platform.
+pub fn Container.is_flat_rack(self) -> Bool {
+  @kind == "CN" and @size_type.chars.get(2) is some('P' | '6')
+}
+
 pub spec fn name_for(number: Text, segment: Int) -> [u8] {
   if number.is_blank() {
     "(unnumbered, segment ".bytes + signed_decimal(segment) + ")".bytes

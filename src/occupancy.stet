@@ -10,6 +10,27 @@ pub spec fn occupies(container: Container, space: Cell) -> Bool {
     and cells.fills(cell, container.length(), space)
 }
 
+// The space holds one flat rack, and otherwise only breakbulk.
+spec fn is_loaded_rack(containers: [Container], space: Cell) -> Bool {
+  any rack in 0..containers.size {
+    occupies(containers[rack], space)
+      and containers[rack].is_flat_rack()
+      and every other in 0..containers.size {
+        if other != rack and occupies(containers[other], space) { containers[other].is_breakbulk() }
+      }
+  }
+}
+
+// Two containers claim this space, and it isn't one that they may share.
+pub spec fn collide(containers: [Container], a: Int, b: Int, space: Cell) -> Bool {
+  require 0 <= a < containers.size and 0 <= b < containers.size
+
+  a != b
+    and occupies(containers[a], space)
+    and occupies(containers[b], space)
+    and not is_loaded_rack(containers, space)
+}
+
 spec fn claimants_of(containers: [Container], count: Int, space: Cell) -> [Int] {
   require 0 <= count <= containers.size
 
@@ -60,18 +81,20 @@ fn add_claimant(edit claimants: Map<Cell, List<Size>>, spaces: [Cell], index: Si
   }
 }
 
-// Returns the spaces that are claimed more than once, with all of their claimants.
+// Returns the spaces in which containers collide, with all of their claimants.
 fn clashes(containers: [Container]) -> Map<Cell, List<Size>> {
-  // A space that two containers claim is a clash, which names both.
+  // A space in which two containers collide is a clash, which names both.
   claim every a in 0..containers.size, b in 0..containers.size, space: Cell {
-    if a != b and occupies(containers[a], space) and occupies(containers[b], space) {
+    if collide(containers, a, b, space) {
       result.get(space) is some(claimants) and claimants.has(a) and claimants.has(b)
     }
   }
 
   // There are no false alarms.
   claim every space, claimants in result {
-    claimants.size > 1 and claimants == claimants_of(containers, containers.size, space)
+    claimants.size > 1
+      and claimants == claimants_of(containers, containers.size, space)
+      and not is_loaded_rack(containers, space)
   }
 
   var contested = by_space(containers)
@@ -108,10 +131,10 @@ pub spec fn is_clash_error(finding: Finding, a: Container, b: Container) -> Bool
   finding.severity == :error and names(finding.message, a) and names(finding.message, b)
 }
 
-// Any two containers that claim one space are named together in an error.
+// Any two containers that collide are named together in an error.
 pub spec fn are_reported(containers: [Container], findings: Findings) -> Bool {
   every a in 0..containers.size, b in 0..containers.size, space: Cell {
-    if a != b and occupies(containers[a], space) and occupies(containers[b], space) {
+    if collide(containers, a, b, space) {
       any finding in findings.all { is_clash_error(finding, containers[a], containers[b]) }
     }
   }
@@ -126,10 +149,10 @@ pub fn report_clashes(containers: [Container], edit findings: Findings) {
     .entry_list()
     .map(clash => clash_error(containers, clash.key, clash.value))
 
-  // A plan in which no two containers meet gets no error.
+  // A plan in which no two containers collide gets no error.
   claim findings == old findings
     or any a in 0..containers.size, b in 0..containers.size, space: Cell {
-      a != b and occupies(containers[a], space) and occupies(containers[b], space)
+      collide(containers, a, b, space)
     }
 
   for space, claimants in clashes(containers) {

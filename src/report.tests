@@ -472,6 +472,8 @@ table SizeType | code: Str | feet: Int? {
   dry_49       | "N5G1"    | 49
   dry_53       | "P5G1"    | 53
   dry_10       | "12G1"    | none
+  flat_20      | "22P1"    | 20
+  old_flat_40  | "4263"    | 40
   absent       | ""        | none
 }
 
@@ -535,8 +537,15 @@ fn Aboard.spaces(self) -> List<Text> {
 
 fn Aboard.length(self) -> Text { "{@unit.size_type.feet.map(feet => "{feet}") else "?"} ft" }
 
-fn Aboard.mark(self) -> Text {
-  tonnes = @tonnes.map(known => "{known}") else "--"
+fn Aboard.is_rack(self) -> Bool {
+  @unit.kind.shown == "CN" and @unit.size_type is :flat_20 | :old_flat_40
+}
+
+fn Aboard.is_cargo(self) -> Bool { @unit.kind.shown == "BB" and @unit.size_type == :absent }
+
+// How it's drawn in a space that holds these weights.
+fn Aboard.mark(self, known: [Int]) -> Text {
+  tonnes = if known.is_empty() { "--" } else if known.sum() > 99 { "++" } else { "{known.sum()}" }
   if @unit.size_type.feet is none or @is_misplaced() { return "?{tonnes}?" }
   if @is_long() { "<{tonnes}>" } else { "[{tonnes}]" }
 }
@@ -625,8 +634,14 @@ fn expect_plan(printed: Str, aboard: [Aboard]) -> List<Text> {
   var marks = Map<Text, Text>(), clashes = List<Text>()
   for space in Set.of(aboard.flat_map(one => one.spaces())) {
     inside = aboard.filter(one => one.spaces().has(space))
-    marks[space] = if inside.size == 1 { inside[0].mark() } else { "XXXX" }
-    if inside.size > 1 {
+    known = inside.filter_map(one => one.tonnes)
+    racks = inside.filter(one => one.is_rack())
+    if inside.size == 1 {
+      marks[space] = inside[0].mark(known)
+    } else if racks.size == 1 and inside.count(one => one.is_cargo()) == inside.size - 1 {
+      marks[space] = racks[0].mark(known)
+    } else {
+      marks[space] = "XXXX"
       names = inside.map(one => "{one.name} ({one.length()} at {one.written})").join(" and ")
       clashes.push("error: segment {inside[1].segment}: clash in {space}: {names}")
     }
@@ -636,7 +651,7 @@ fn expect_plan(printed: Str, aboard: [Aboard]) -> List<Text> {
   clashes
 }
 
-test "any messages, sound or not, are reported as the model says" (messages: Messages) {
+fn expect_report(messages: [Groups]) {
   var draft = Draft { segments: ["UNB+UNOA:2+A+B+270106:0800+1"] }, plans = List<List<Aboard>>()
   for groups in messages { plans.push(draft.add_message(groups)) }
   report = build("{draft.segments.join("'")}'UNZ+{messages.size}+1'")
@@ -657,4 +672,35 @@ test "any messages, sound or not, are reported as the model says" (messages: Mes
   expect report.is_valid == (count == 0)
   expect report.text.lines().last() is some(last)
     and last.starts_with("{verdict}: {count.with_noun("error")}, ")
+}
+
+test "any messages, sound or not, are reported as the model says" (messages: Messages) {
+  expect_report(messages)
+}
+
+// Racks and breakbulk seldom meet in those messages, so these are crowded into three bays.
+table Piece    | kind: Kind       | size_type: SizeType {
+  cargo        | :breakbulk       | :absent
+  lower_cargo  | :lower_breakbulk | :absent
+  short_rack   | :container       | :flat_20
+  long_rack    | :blank           | :old_flat_40
+  box          | :container       | :dry_20
+  unsized_box  | :container       | :absent
+  sized_cargo  | :breakbulk       | :flat_20
+  flat_trailer | :trailer         | :flat_20
+}
+
+type CrowdedBay = Int where 1 <= it <= 3
+data Stowed { piece: Piece, bay: CrowdedBay, is_weighed: Bool }
+type Crowd = List<Stowed> where it.size <= 5
+
+test "flat racks, breakbulk and their neighbors are reported as the model says" (crowd: Crowd) {
+  groups = crowd.map(stowed => Group {
+    location: :iso(stowed.bay, :deck),
+    is_weighed: stowed.is_weighed,
+    first: (stowed.piece.kind, stowed.piece.size_type),
+    others: [],
+  })
+
+  expect_report([groups])
 }
