@@ -3,7 +3,6 @@
 ## Open questions
 - **Which way does a forty-footer in an odd bay point?** The message can't say. It's an error, and
   the container is taken to claim its own bay and the odd bay on each side, so no clash is missed.
-- **May breakbulk share a cell with the flat rack under it?** As two EQDs, they're a clash.
 - **Should a DOS end-of-file mark, or a second file's byte-order mark, be ignored?** Both are errors,
   so joining two sound files that each have the mark gives INVALID.
 - **May two half-height containers share a cell?** Heights aren't read, so they're a clash.
@@ -14,8 +13,9 @@
 
 ## Rules that must always hold
 1. A container of 30 ft or more that shares a row and tier with a twenty-footer in either adjoining
-   bay is always reported, naming both. So are any other two containers that claim the same space.
-2. Containers that don't claim the same space are never reported as a clash.
+   bay is always reported, naming both, whatever breakbulk is there.
+2. Breakbulk on one flat rack is the only way to share a space without a clash. Every other space
+   that's claimed twice is a clash, which names all that claim it, and nothing else is one.
 3. An escaped delimiter never splits a field.
 4. No container silently drops out: each is in the list once, however damaged its details are.
 5. A container is drawn where it's stowed, and one of 30 ft or more in both bays that it fills.
@@ -50,5 +50,7 @@
 - A kind, in EQD or EQA, is read and shown with a to z as capitals, and a blank one is CN. A kind
   that isn't known is no error.
 - A row of the list with a field of over 60 bytes is printed whole, but isn't lined up with the rest.
+- Each space is judged alone, so breakbulk in an even bay may rest on a twenty-foot rack in each odd
+  bay. Its whole weight is drawn in both. An attached (EQA) flat rack carries no breakbulk.
 - There's one clash error for each contested space, so two forty-footers in one cell get two.
 - A reader that closes the output early, as a pager may, still gets the verdict as the exit code.

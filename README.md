@@ -24,6 +24,11 @@ Each odd bay that holds anything is drawn from astern. `[23]` is a twenty-footer
 unknown or wrong for its bay, and `XXXX` is a clash. A weight of `--` is unknown, and `++` is over
 99 tonnes. A message doesn't give the hull's shape, so a dot may not be a real cell.
 
+A space that holds exactly one flat rack, and otherwise only breakbulk, is no clash. It's drawn as
+that rack, with the sum of the known weights in the space, and each keeps its own row in the list.
+Breakbulk is an EQD of kind BB with a blank size-type. A flat rack is an EQD of kind CN whose
+size-type has P or 6 as its third character.
+
 It carries on after every error, and prints the findings last. Segments count from 1, not counting
 UNA. A container with no readable position is listed as `NOT PLACED`, and can't be checked for clashes.
 One whose EQD is lost in a damaged segment can't be listed at all, and only the errors show it.
@@ -63,15 +68,16 @@ messages.
 |-|-|-|
 | An escaped delimiter never splits a field | Whole segments read back with exactly the fields that were sent, in UTF-8 or Latin-1. That holds for any number of interchanges, each with its own UNA or none, with blanks between segments, a byte-order mark first and line breaks anywhere | A bad UNA, or one with no release character or with a blank or line break as a delimiter. A last segment that's cut short. A release character before one that doesn't need it. There, it's only proved that a released byte which reaches the splitter joins its field |
 | A container is read as it was sent | Each EQD or EQA becomes exactly one container, in its own message's plan, with its number, its kind (in capitals, or CN if it's blank), its size-type and the latest position. Only an EQA is attached | Weights, ports and the heading |
-| A container of 30 ft or more beside a twenty-footer is always reported, naming both | If one message has such a pair of EQDs, one error line names both, and the verdict is INVALID. That includes a long container in an odd bay, with the twenty-footer in the next odd bay. Any other two containers that claim a space get an error that names both, too | The rest of the line's wording. How a number is shown if it isn't printable ASCII |
-| There are no false clashes | Checking a plan adds one error for each space that's claimed more than once, and no other | That its wording names nobody else, and that no other step reports a clash |
+| A container of 30 ft or more beside a twenty-footer is always reported, naming both | If one message has such a pair of EQDs, one error line names both, and the verdict is INVALID. That includes a long container in an odd bay, with the twenty-footer in the next odd bay. It holds whatever else is in the space | The rest of the line's wording. How a number is shown if it isn't printable ASCII |
+| Breakbulk on one flat rack is the only way to share a space | Any two units in any other space get an error that names both | Telling a flat rack or breakbulk by its kind and size-type |
+| There are no false clashes | Checking a plan adds one error for each space that's claimed more than once and isn't breakbulk on one flat rack, and no other | That its wording names nobody else, and that no other step reports a clash |
 | No container drops out | Making rows from containers gives each exactly one, with its name. Each plan's list is in the report | The step between those, which asks for the rows and lays them out as a table. The other columns |
 | A message that's cut short or has an error never passes | It's an error unless the last segment is UNZ, and each UNH has a UNT with the right count. Every finding is printed. The verdict is VALID just when none is an error, and the exit code follows it unless it's 3 | Finding every other error: input that ends inside a segment, a bad or misplaced UNA, references, headers, missing or unreadable positions and weights, duplicates and wrong lengths. Every warning. That a sound message gets no error |
 | A valid plan's positions all have seven digits | If any LOC+147 gives anything else, the verdict is INVALID | The error's wording |
 | A container is drawn where it's stowed | Which containers are in each space | All of the drawing |
 
 The printed list, diagrams, clashes, errors and verdict are compared with a plain model. It generates
-up to three messages, with every length, wrong bays, shared positions, and attached and unplaced
-equipment. The built program is run on 100,000 containers.
+up to three messages, with every length, several kinds, wrong bays, shared positions, loaded flat
+racks, and attached and unplaced equipment. The built program is run on 100,000 containers.
 
 `stet prove --list-claims` prints the claims themselves. Their longer proofs are in src/proofs/.

@@ -31,7 +31,7 @@ pub fn Container.is_breakbulk(self) -> Bool { @kind == "BB" and @size_type.is_bl
 
 // The third character of a size-type is the type. 6 is the old code for P, a platform.
 pub fn Container.is_flat_rack(self) -> Bool {
-  @kind == "CN" and @size_type.chars.get(2) is some('P' | '6')
+  @kind == "CN" and @size_type.char_list().get(2) is some('P' | '6')
 }
 
 pub spec fn name_for(number: Text, segment: Int) -> [u8] {

@@ -57,3 +57,19 @@ test "other equipment's length has to suit the bay too" {
   expect problems([Container { ..sound, kind: "CH", size_type: "L5G1" }])
     == "error: segment 7: CSQU3054383 is 45 ft and needs an even bay, but is at 0010182"
 }
+
+test "a flat rack is a container with P or 6 as its size-type's third character" {
+  expect Container { ..sound, size_type: each("22P1", "4263", "L5P", "2éP1") }.is_flat_rack()
+  expect not Container {
+    ..sound,
+    size_type: each("", "P2G1", "26G1", "22GP", "22p1", "é6G1"),
+  }.is_flat_rack()
+
+  expect not Container { ..sound, kind: each("BB", "TE"), size_type: "22P1" }.is_flat_rack()
+}
+
+test "breakbulk has kind BB and a blank size-type" {
+  expect Container { ..sound, kind: "BB", size_type: each("", " ", "\t") }.is_breakbulk()
+  expect not Container { ..sound, kind: "BB", size_type: each("22P1", "X") }.is_breakbulk()
+  expect not Container { ..sound, kind: each("CN", "TE"), size_type: "" }.is_breakbulk()
+}

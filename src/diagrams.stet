@@ -20,7 +20,10 @@ data Grid { rows: List<Row>, deck_tiers: List<Tier>, hold_tiers: List<Tier> }
 pub fn draw(containers: [Container]) -> List<Text> {
   var marks = Map<Cell, Text>()
   for space, claimants in occupancy.by_space(containers) {
-    marks[space] = if claimants is [only] { mark(containers[only]) } else { "XXXX" }
+    marks[space] = match occupancy.holder(containers, claimants) {
+      some(index) => mark(containers[index], claimants.filter_map(at => containers[at].kilograms))
+      none => "XXXX"
+    }
   }
 
   if marks.is_empty() { return [] }
@@ -35,11 +38,15 @@ pub fn draw(containers: [Container]) -> List<Text> {
   drawings
 }
 
-fn mark(container: Container) -> Text {
-  tonnes = match container.kilograms.map(kilograms => (kilograms + 500) / 1000) {
-    none => "--"
-    some(rounded) if rounded > 99 => "++"
-    some(rounded) => "{rounded}".pad_start(2)
+// `weights` has the known weights of all that's in the container's space, in kilograms.
+fn mark(container: Container, weights: [Int]) -> Text {
+  rounded = (weights.sum(kilograms => i128(kilograms)) + 500) / 1000
+  tonnes = if weights.is_empty() {
+    "--"
+  } else if rounded > 99 {
+    "++"
+  } else {
+    "{rounded}".pad_start(2)
   }
 
   length = container.length()

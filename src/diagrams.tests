@@ -28,9 +28,22 @@ test "bays share a grid, and a forty-footer is in both of its bays" {
 }
 
 test "a mark shows what's in doubt" {
-  expect mark(stowed("22G1", "0010182", none)) == "[--]"
-  expect mark(stowed("L5G1", "0020182", 99_500)) == "<++>"
-  expect mark(stowed(each("", "42G1"), "0010182", 99_499)) == "?99?"
+  expect mark(stowed("22G1", "0010182", none), []) == "[--]"
+  expect mark(stowed("L5G1", "0020182", 99_500), [99_500]) == "<++>"
+  expect mark(stowed(each("", "42G1"), "0010182", 99_499), [99_499]) == "?99?"
+}
+
+test "a flat rack is drawn with the known weights in its space, however large" {
+  (rack_weight, cargo_weight, expected): (Int?, Int?, Str) = each(
+    (none, none, "[--]"),
+    (none, 0, "[ 0]"),
+    (2500, none, "[ 3]"),
+    (2400, 10, "[ 3]"),
+    (1, 999_999_999_999_999_999, "[++]"),
+  )
+  cargo = Container { ..stowed("", "0010182", cargo_weight), kind: "BB" }
+  drawings = draw(List.filled(10, cargo) + [stowed("22P1", "0010182", rack_weight)])
+  expect drawings[1].contains("\n  82   .  {expected}\n")
 }
 
 test "with nothing placed, nothing is drawn" { expect draw([stowed("22G1", "", 1)]).is_empty() }

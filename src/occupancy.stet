@@ -81,6 +81,24 @@ fn add_claimant(edit claimants: Map<Cell, List<Size>>, spaces: [Cell], index: Si
   }
 }
 
+// Returns which of a space's claimants it belongs to: the only one, or the flat rack that all the
+// others are breakbulk on. With no such holder, the space is a clash.
+pub fn holder(containers: [Container], claimants: [Size]) -> Size? {
+  claim every space: Cell {
+    if claimants == claimants_of(containers, containers.size, space) {
+      (result is not none) == (claimants.size == 1 or is_loaded_rack(containers, space))
+    }
+  }
+
+  if claimants is [only] { return only }
+  rack = try claimants.first_where(index => containers[index].is_flat_rack())
+  if claimants.all(index => index == rack or containers[index].is_breakbulk()) {
+    rack
+  } else {
+    none
+  }
+}
+
 // Returns the spaces in which containers collide, with all of their claimants.
 fn clashes(containers: [Container]) -> Map<Cell, List<Size>> {
   // A space in which two containers collide is a clash, which names both.
@@ -97,8 +115,18 @@ fn clashes(containers: [Container]) -> Map<Cell, List<Size>> {
       and not is_loaded_rack(containers, space)
   }
 
-  var contested = by_space(containers)
-  contested.retain((_, claimants) => claimants.size > 1)
+  claimed = by_space(containers)
+  var contested = Map<Cell, List<Size>>()
+  for space, claimants in claimed {
+    invariant every done, inside in claimed {
+      if not _rest.has(done) and inside.size > 1 and not is_loaded_rack(containers, done) {
+        contested.get(done) == inside
+      }
+    }
+
+    if claimants.size > 1 and holder(containers, claimants) is none { contested[space] = claimants }
+  }
+
   contested
 }
 
@@ -121,6 +149,10 @@ pub proof fn long_beside_twenty_is_a_clash(
   // Whichever of the two is in an odd bay is in a space that the other fills too.
   shared_space = if twenty_at.bay % 2 == 1 { twenty_at } else { long_at }
   prove occupies(containers[long], shared_space) and occupies(containers[twenty], shared_space)
+
+  // Each has a size-type, so neither is breakbulk.
+  prove not containers[long].size_type.is_blank() and not containers[twenty].size_type.is_blank()
+  prove collide(containers, long, twenty, shared_space)
 }
 
 pub spec fn names(text: [u8], container: Container) -> Bool {

@@ -34,3 +34,14 @@ test "a clash names everything in the space" {
 test "attached equipment doesn't clash with its carrier" {
   expect reported([forty, Container { ..forty, is_attached: true }]).is_empty()
 }
+
+test "an attached flat rack neither carries breakbulk nor counts as a second rack" {
+  rack = stowed("R", "42P3", "0020182")
+  (attached, cargo) = (
+    Container { ..rack, is_attached: true },
+    Container { ..stowed("B", "", "0010182"), kind: "BB" },
+  )
+  expect reported([rack, attached, cargo]).is_empty()
+  expect reported([forty, attached, cargo])
+    == ["clash in 0010182: F (40 ft at 0020182) and B (? ft at 0010182)"]
+}

@@ -64,6 +64,12 @@ expect_exit 1 "$PROGRAM" crowded.edi
 expect_text out 'INVALID: 1 error,'
 [ "$(grep 'clash in' out | tr ' ' '\n' | grep -c TSTU)" = 100000 ]
 
+# If the last of them is a flat rack and the rest are its cargo, there's no clash.
+sed -e 's/TSTU0099999+22G1/TSTU0099999+22P1/' -e 's/+CN\(.*\)+22G1/+BB\1/' crowded.edi > loaded.edi
+expect_exit 0 "$PROGRAM" loaded.edi
+expect_text out '[++]'
+[ "$(grep -c 'kind BB$' out)" = 99999 ]
+
 # Looking for a wrapped UNA mustn't search a run of line breaks again from each of them.
 { cat empty.edi; head -c 5000000 /dev/zero | tr '\0' '\n'; cat empty.edi; } > spaced.edi
 expect_exit 0 "$PROGRAM" spaced.edi

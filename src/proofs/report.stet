@@ -51,6 +51,9 @@ proof fn clash_is_an_error(
   shared_space = if twenty_at.bay % 2 == 1 { twenty_at } else { long_at }
   prove occupancy.occupies(listed[long_index], shared_space)
     and occupancy.occupies(listed[twenty_index], shared_space)
+  prove not listed[long_index].size_type.is_blank()
+    and not listed[twenty_index].size_type.is_blank()
+  prove occupancy.collide(listed, long_index, twenty_index, shared_space)
   prove occupancy.are_reported(listed, validated.findings)
   prove any finding in validated.findings.all {
     occupancy.is_clash_error(finding, listed[long_index], listed[twenty_index])
