@@ -1,15 +1,7 @@
 # Notes
 
 ## Open questions
-- **Which way does a forty-footer in an odd bay point?** The message can't say. It's an error, and
-  the container is taken to claim its own bay and the odd bay on each side, so no clash is missed.
-- **Should a DOS end-of-file mark, or a second file's byte-order mark, be ignored?** Both are errors,
-  so joining two sound files that each have the mark gives INVALID.
-- **May two half-height containers share a cell?** Heights aren't read, so they're a clash.
-- **Where does the deck begin?** A message has no ship's profile. Ships start at tier 72, 80 or 82,
-  so tiers from 70 up are drawn on deck. This changes no check.
-- **Does this match SMDG's manual?** It wasn't among the given files, and nor was a real message. The
-  segment layouts come from general knowledge of the format.
+None.
 
 ## Rules that must always hold
 1. A container of 30 ft or more that shares a row and tier with a twenty-footer in either adjoining

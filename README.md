@@ -22,7 +22,11 @@ The first example prints [examples/clash.txt](examples/clash.txt), which include
 Each odd bay that holds anything is drawn from astern. `[23]` is a twenty-footer of 23 tonnes, and
 `<26>` is 30 ft or more, and shows in both bays that it fills. `?12?` has a length that's
 unknown or wrong for its bay, and `XXXX` is a clash. A weight of `--` is unknown, and `++` is over
-99 tonnes. A message doesn't give the hull's shape, so a dot may not be a real cell.
+99 tonnes. A message doesn't give the hull's shape, so a dot may not be a real cell. Nor does it say
+where the deck begins, so tiers from 70 up are drawn on deck, which changes no check.
+
+A container of 30 ft or more in an odd bay is an error. The message can't say which way it points, so
+it claims its own bay and the odd bay on each side.
 
 A space that holds exactly one flat rack, and otherwise only breakbulk, is no clash. It's drawn as
 that rack, with the sum of the known weights in the space, and each keeps its own row in the list.
@@ -57,7 +61,12 @@ line or an unreadable file, and 3 if the output couldn't be written.
 - Lengths other than 20, 30, 40, 45, 48, 49 and 53 ft (size-types that begin with 2, 3, 4, L or 9, M,
   N and P) get a warning, and are placed by their bay alone. Ro-Ro positions, which have eight digits,
   are errors.
-- Heights, stack weights, stability, and whether a container has anything under it.
+- Heights, so two half-height containers in one cell are a clash.
+- Stack weights, stability, and whether a container has anything under it.
+- A DOS end-of-file mark, or a second byte-order mark, is an error. So joining two sound files that
+  each have such a mark gives INVALID.
+- **The format hasn't been checked against SMDG's manual or a real message.** The segment layouts come
+  from general knowledge of it.
 
 ## What's proved, and what's tested
 
