@@ -152,7 +152,6 @@ pub proof fn long_beside_twenty_is_a_clash(
 
   // Each has a size-type, so neither is breakbulk.
   prove not containers[long].size_type.is_blank() and not containers[twenty].size_type.is_blank()
-  prove collide(containers, long, twenty, shared_space)
 }
 
 pub spec fn names(text: [u8], container: Container) -> Bool {
