@@ -13,6 +13,11 @@ None.
 5. A container is drawn where it's stowed, and one of 30 ft or more in both bays that it fills.
 6. A message that was cut short, or has any other error, never passes as valid.
 7. A plan is never VALID unless every position in it has seven digits.
+8. At each call, nothing left in place is above a lifted unit, and no restow is listed needlessly or
+   twice.
+9. With a rotation, every listed unit is counted exactly once, as off at one call or as staying
+   aboard.
+10. `--stacks` and `--rotation` never remove a finding, or change a diagram or the list.
 
 ## Other rules
 - Line breaks are ignored everywhere, even after a release character or inside UNA, unless UNA makes
@@ -46,3 +51,12 @@ None.
   bay. Its whole weight is drawn in both. An attached (EQA) flat rack carries no breakbulk.
 - There's one clash error for each contested space, so two forty-footers in one cell get two.
 - A reader that closes the output early, as a pager may, still gets the verdict as the exit code.
+- Whatever claims a space holds up what's just over it, even breakbulk. Attached and unplaced units
+  are in no stack, so they hold nothing up and get no stack finding.
+- A unit of any kind is 20 ft, or 30 ft or more, by its size-type. A twenty-footer in an even bay is
+  in two stacks, and still gets one error at most for standing on a longer unit.
+- A space that's a clash in the plan is one at every call. So its breakbulk isn't above its flat rack,
+  even once the unit that made the clash has come off.
+- A port in the rotation is empty if it's blank, so `--rotation ""` and `--rotation "GBFXT, "` exit 2.
+  Ports lose only the plain space, and every letter is made a capital, not just a to z.
+- Every message starts from the rotation's first call, whatever its heading says.
