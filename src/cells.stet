@@ -4,6 +4,8 @@ pub type Bay = Int where 1 <= it <= 999
 pub type Row = Int where 0 <= it <= 99
 pub type Tier = Int where 0 <= it <= 99
 
+pub const lowest_deck_tier = 70
+
 // A stowage position. One in an odd bay is also called a space: room for one twenty-footer.
 pub data Cell { bay: Bay, row: Row, tier: Tier }
 
@@ -33,6 +35,11 @@ pub spec fn spelled_by(text: [u8]) -> Cell? {
 spec fn digit(byte: u8) -> Int { Int(byte) - '0' }
 
 pub fn Cell.code(self) -> Text { "{@bay.zero_pad(3)}{@row.zero_pad(2)}{@tier.zero_pad(2)}" }
+
+// Where this cell's stack begins: on deck, or at the bottom of the hold.
+pub fn Cell.lowest_tier(self) -> Tier {
+  if @tier >= lowest_deck_tier { lowest_deck_tier } else { 0 }
+}
 
 pub table Length | label: Str | is_long: Bool {
   twenty         | "20 ft"    | false

@@ -1,9 +1,8 @@
 // Draws a cross-section of each odd bay that holds anything, as seen from astern.
-import ./cells { Bay, Cell, Row, Tier }
+import ./cells { Bay, Cell, Row, Tier, lowest_deck_tier }
 import ./containers { Container }
 import ./occupancy
 
-const lowest_deck_tier = 70
 const cell_width = 5
 const margin = "    "
 

@@ -1,4 +1,4 @@
-// bayplan [FILE]
+// bayplan [--stacks] [FILE]
 import cli
 import io
 import ./report
@@ -7,24 +7,25 @@ import ./report
 // Exits with 0 if it's valid, and 1 if it has errors.
 data Options {
   file: cli.FileOrDash?,  // the message; standard input if it's - or left out
+  stacks: Bool,           // check what each unit stands on
 }
 
 Options is cli.Cli { file as "FILE" }
 
 fn main() -> u8 {
-  claim after io.Reader.read_all(_) returned bytes { report.build(bytes) called }
+  claim after io.Reader.read_all(_) returned bytes { report.build(bytes, _) called }
 
   // The report is what's written, and its verdict is the exit code unless the writing fails.
-  claim every report.build(_) returned built {
+  claim every report.build(_, _) returned built {
     result == 3 or result == if built.is_valid { 0 } else { 1 }
   }
 
   // No path exits with 0 unchecked, except --help, which cli.report answers.
-  claim if result == 0 { report.build(_) returned _ or cli.report called }
+  claim if result == 0 { report.build(_, _) returned _ or cli.report called }
 
-  claim after report.build(_) returned _ { io.write_stdout called }
+  claim after report.build(_, _) returned _ { io.write_stdout called }
   claim before io.write_stdout(written) {
-    last report.build(_) returned built and written == built.text.bytes
+    last report.build(_, _) returned built and written == built.text.bytes
   }
 
   options = cli.read<Options>("bayplan") catch e { return cli.report(e) }
@@ -32,7 +33,7 @@ fn main() -> u8 {
     return io.report(2, "bayplan: {e}")
   }
 
-  checked = report.build(input)
+  checked = report.build(input, report.Extras { stacks: options.stacks })
   io.write_stdout(checked.text) catch e {
     // A planner who quits a pager early has seen what they wanted.
     if e.reason != :closed {

@@ -1,5 +1,6 @@
 // These tests run the real main on a simulated machine.
 import server/scenarios { CommandResult, run_command, start_command }
+import ./samples { message }
 
 const valid: Str = embed "../examples/valid.edi"
 const clash: Str = embed "../examples/clash.edi"
@@ -41,5 +42,68 @@ test "a reader that goes away doesn't change the verdict" with scenarios {
     process = start_command("clash.edi")
     process.close_output()
     expect process.wait_for_exit(1m) == 1
+  })
+}
+
+test "a container in mid-air is only reported with --stacks" with scenarios {
+  input = message([
+    ("0140182", "GBFXT", "CN+TSTU0000014+42G1"),
+    ("0140186", "GBFXT", "CN+TSTU0000020+42G1"),
+    ("0140188", "GBFXT", "CN+TSTU0000035+42G1"),
+    ("0130204", "GBFXT", "CN+TSTU0000040+22G1"),
+    ("0140206", "GBFXT", "CN+TSTU0000056+42G1"),
+    ("0140284", "GBFXT", "CN+TSTU0000061+42G1"),
+    ("0140288", "GBFXT", "BB+NLRTM00001"),
+  ])
+  plan = """
+    Message 1: vessel ORION, voyage 7E, from NLRTM to GBFXT
+
+    Bays are seen from astern, with port on the left. Cells show tonnes.
+    [12] 20 ft   <12> 30 ft or more, in both its bays   ?12? length in doubt   XXXX clash
+
+    Bay 013
+          02   01
+      88 ?12? <12>
+      86   .  <12>
+      84 <12>   .
+      82   .  <12>
+    deck =========
+      06 <12>   .
+      04 [12]   .
+
+    Bay 015
+          02   01
+      88 ?12? <12>
+      86   .  <12>
+      84 <12>   .
+      82   .  <12>
+    deck =========
+      06 <12>   .
+      04   .    .
+
+    Position  Container    Type  Length      kg  From   To     Note
+    0130204   TSTU0000040  22G1   20 ft  12,000  NLRTM  GBFXT
+    0140182   TSTU0000014  42G1   40 ft  12,000  NLRTM  GBFXT
+    0140186   TSTU0000020  42G1   40 ft  12,000  NLRTM  GBFXT
+    0140188   TSTU0000035  42G1   40 ft  12,000  NLRTM  GBFXT
+    0140206   TSTU0000056  42G1   40 ft  12,000  NLRTM  GBFXT
+    0140284   TSTU0000061  42G1   40 ft  12,000  NLRTM  GBFXT
+    0140288   NLRTM00001   -       ? ft  12,000  NLRTM  GBFXT  kind BB
+
+    7 units listed, 0 not placed. Known weights total 84,000 kg.
+    Segments not read: BGM (1)
+    """
+  closing = """
+    error: segment 16: TSTU0000020 at 0140186 has nothing under it in bay 013
+    error: segment 16: TSTU0000020 at 0140186 has nothing under it in bay 015
+    warning: segment 31: TSTU0000056 at 0140206 has nothing under it in bay 015
+    INVALID: 2 errors, 1 warning
+
+    """
+  with_tool(() => {
+    expect run_command("--stacks", input: input)
+      == CommandResult { exit_code: 1, stdout: "{plan}\n\n{closing}" }
+    expect run_command("", input: input)
+      == CommandResult { exit_code: 0, stdout: "{plan}\n\nVALID: 0 errors, 0 warnings\n" }
   })
 }

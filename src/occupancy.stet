@@ -37,7 +37,7 @@ spec fn claimants_of(containers: [Container], count: Int, space: Cell) -> [Int] 
   range_list(0, count).filter(index => occupies(containers[index], space))
 }
 
-fn spaces_of(container: Container) -> List<Cell> {
+pub fn spaces_of(container: Container) -> List<Cell> {
   claim every space: Cell { result.has(space) == occupies(container, space) }
   claim every i in 0..result.size, j in 0..i { result[j] != result[i] }
 

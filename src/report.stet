@@ -9,10 +9,14 @@ import ./edifact { Segment }
 import ./envelope
 import ./findings { Finding, Findings, is_printable, shows }
 import ./occupancy
+import ./stacks
 
 part proofs/report
 
 const max_aligned_size = 60  // In bytes. No listed field of a sound message comes near it.
+
+// What's only done if it's asked for, since a plan of one carrier's cargo has gaps.
+pub data Extras { stacks: Bool = false }
 
 pub data Report { text: Text, is_valid: Bool }
 
@@ -57,12 +61,26 @@ fn validate(input: [u8]) -> Validated {
   Validated { segments: proof_only(segments), plans, findings }
 }
 
+fn validate_with(input: [u8], extras: Extras) -> Validated {
+  // The extras only add findings, and with none, nothing changes.
+  claim identical(result.plans, validate(input).plans)
+  claim result.findings.extends(validate(input).findings)
+  claim extras.stacks or result.findings == validate(input).findings
+
+  var validated = validate(input)
+  if extras.stacks {
+    for plan in validated.plans { stacks.check(plan.containers, edit validated.findings) }
+  }
+
+  validated
+}
+
 spec fn prints(text: Text, finding: Finding) -> Bool {
   any line: Text { text.contains(line) and shows(line, finding) }
 }
 
-pub fn build(input: [u8]) -> Report {
-  spec found = validate(input).findings
+pub fn build(input: [u8], extras: Extras = Extras {}) -> Report {
+  spec found = validate_with(input, extras).findings
   claim result.is_valid == not found.has_error()
   claim if result.is_valid { baplie.has_whole_positions(validate(input).segments) }
   claim every finding in found.all { prints(result.text, finding) }
@@ -71,7 +89,7 @@ pub fn build(input: [u8]) -> Report {
     plan.containers.is_empty() or result.text.contains(listing(plan.containers))
   }
 
-  validated = validate(input)
+  validated = validate_with(input, extras)
   var paragraphs = List<Text>()
   for at, plan in validated.plans {
     invariant every done in validated.plans[..at] {
@@ -93,6 +111,7 @@ pub fn build(input: [u8]) -> Report {
 // The specification's rule, from the segments that were sent to the text that's printed.
 pub proof fn long_beside_twenty_is_printed(
   input: [u8],
+  extras: Extras,
   long: Size,
   twenty: Size,
   long_at: Cell,
@@ -102,7 +121,7 @@ pub proof fn long_beside_twenty_is_printed(
 
   require are_side_by_side(segments, long, twenty, long_at, twenty_at)
 
-  claim if build(input) returns report {
+  claim if build(input, extras) returns report {
     not report.is_valid and any line: Text {
       report.text.contains(line)
         and not line.has('\n')

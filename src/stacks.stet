@@ -1,0 +1,51 @@
+// Checks what each unit stands on. A stack is one odd bay and row, in the hold or on deck.
+import ./cells { Cell }
+import ./containers { Container }
+import ./findings { Findings }
+import ./occupancy
+
+// Tiers go up in twos, or by one for a half-height container.
+const max_tier_step = 2
+
+pub fn check(containers: [Container], edit findings: Findings) {
+  claim findings.extends(old findings)
+
+  claimed = occupancy.by_space(containers)
+  for container in containers { check_support(container, claimed, edit findings) }
+}
+
+fn check_support(container: Container, claimed: Map<Cell, List<Size>>, edit findings: Findings) {
+  // Breakbulk may overhang.
+  if container.is_breakbulk() { return }
+
+  spaces = occupancy.spaces_of(container)
+  is_on_floor = spaces.all(space => drop_from(space, claimed) is none)
+  if is_on_floor { return }
+
+  for space in spaces {
+    drop = drop_from(space, claimed)
+    if drop is some(tiers) and tiers <= max_tier_step { continue }
+
+    // With nothing at all under this end, it may be on a step in the hull.
+    message = "{locate(container)} has nothing under it in bay {space.bay.zero_pad(3)}"
+    if drop is none {
+      findings.warning(container.segment, message)
+    } else {
+      findings.error(container.segment, message)
+    }
+  }
+}
+
+// Returns how many tiers down the next unit in a space's stack is, or none if nothing is lower.
+fn drop_from(space: Cell, claimed: Map<Cell, List<Size>>) -> Int? {
+  for tier in reverse space.lowest_tier()..space.tier {
+    if claimed.has(Cell { ..space, tier }) { return space.tier - tier }
+  }
+
+  none
+}
+
+fn locate(container: Container) -> Text {
+  cell = container.cell else panic("a unit in a stack has a position")
+  "{container.name()} at {cell.code()}"
+}

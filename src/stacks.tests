@@ -1,0 +1,42 @@
+import ./report { Extras }
+import ./samples { message }
+
+// The findings that are printed for these groups, apart from the warnings about their numbers.
+fn found(groups: [(Str, Str)]) -> List<Text> {
+  input = message(groups.map(group => (group.0, "GBFXT", group.1)))
+  text = report.build(input, Extras { stacks: true }).text
+  text.lines()
+    .filter(line => line.contains(": segment ") and not line.ends_with("seven digits"))
+    .map(line => copy line)
+}
+
+test "just under is one or two tiers lower, in the hold or on deck" {
+  (low, high, is_floating) = each(
+    ("00", "01", false),
+    ("00", "02", false),
+    ("00", "03", true),
+    ("02", "69", true),
+    ("02", "70", false),
+    ("69", "74", false),
+    ("70", "72", false),
+    ("70", "73", true),
+    ("70", "99", true),
+  )
+  gap = "error: segment 11: A at 00101{high} has nothing under it in bay 001"
+  expect found([("00101{high}", "CN+A+22G1"), ("00101{low}", "CN+B+22G1")]).join("\n")
+    == if is_floating { gap } else { "" }
+}
+
+test "a gap is reported after the unit's other findings, by rising bay, as the list names it" {
+  expect found([("0050182", "CN+A+22G1"), ("030186", "CN++42G1")])[1..] == [
+    "error: segment 16: (unnumbered, segment 16) is 40 ft and needs an even bay, but is at 0030186",
+    "warning: segment 16: the container has no number",
+    "warning: segment 16: (unnumbered, segment 16) at 0030186 has nothing under it in bay 001",
+    "warning: segment 16: (unnumbered, segment 16) at 0030186 has nothing under it in bay 003",
+    "error: segment 16: (unnumbered, segment 16) at 0030186 has nothing under it in bay 005",
+  ]
+}
+
+test "breakbulk needs nothing under it, and holds up what's on it" {
+  expect found([("0010182", "CN+A+22G1"), ("0010186", "BB+B"), ("0010188", "CN+C+22G1")]).is_empty()
+}
