@@ -107,3 +107,72 @@ test "a container in mid-air is only reported with --stacks" with scenarios {
       == CommandResult { exit_code: 0, stdout: "{plan}\n\nVALID: 0 errors, 0 warnings\n" }
   })
 }
+
+test "a twenty-footer on a longer unit is an error, unless the deck is between them"
+    with scenarios {
+  input = message([
+    ("0130184", "GBFXT", "CN+TSTU0000014+22G1"),
+    ("0140182", "GBFXT", "CN+TSTU0000020+L5G1"),
+    ("0140186", "GBFXT", "CN+TSTU0000035+42G1"),
+    ("0130282", "GBFXT", "CN+TSTU0000040+22G1"),
+    ("0150282", "GBFXT", "CN+TSTU0000056+22G1"),
+    ("0140284", "GBFXT", "CN+TSTU0000061+42G1"),
+    ("0140368", "GBFXT", "CN+TSTU0000077+42G1"),
+    ("0130370", "GBFXT", "CN+TSTU0000082+22G1"),
+  ])
+  stdout = """
+    Message 1: vessel ORION, voyage 7E, from NLRTM to GBFXT
+
+    Bays are seen from astern, with port on the left. Cells show tonnes.
+    [12] 20 ft   <12> 30 ft or more, in both its bays   ?12? length in doubt   XXXX clash
+
+    Bay 013
+          04   02   01   03
+      86   .    .  <12>   .
+      84   .  <12> [12]   .
+      82   .  [12] <12>   .
+      80   .    .    .    .
+      78   .    .    .    .
+      76   .    .    .    .
+      74   .    .    .    .
+      72   .    .    .    .
+      70   .    .    .  [12]
+    deck ===================
+      68   .    .    .  <12>
+
+    Bay 015
+          04   02   01   03
+      86   .    .  <12>   .
+      84   .  <12>   .    .
+      82   .  [12] <12>   .
+      80   .    .    .    .
+      78   .    .    .    .
+      76   .    .    .    .
+      74   .    .    .    .
+      72   .    .    .    .
+      70   .    .    .    .
+    deck ===================
+      68   .    .    .  <12>
+
+    Position  Container    Type  Length      kg  From   To     Note
+    0130184   TSTU0000014  22G1   20 ft  12,000  NLRTM  GBFXT
+    0130282   TSTU0000040  22G1   20 ft  12,000  NLRTM  GBFXT
+    0130370   TSTU0000082  22G1   20 ft  12,000  NLRTM  GBFXT
+    0140182   TSTU0000020  L5G1   45 ft  12,000  NLRTM  GBFXT
+    0140186   TSTU0000035  42G1   40 ft  12,000  NLRTM  GBFXT
+    0140284   TSTU0000061  42G1   40 ft  12,000  NLRTM  GBFXT
+    0140368   TSTU0000077  42G1   40 ft  12,000  NLRTM  GBFXT
+    0150282   TSTU0000056  22G1   20 ft  12,000  NLRTM  GBFXT
+
+    8 units listed, 0 not placed. Known weights total 96,000 kg.
+    Segments not read: BGM (1)
+
+    error: segment 11: TSTU0000014 at 0130184 is 20 ft and stands on TSTU0000020 at 0140182
+    error: segment 21: TSTU0000035 at 0140186 has nothing under it in bay 015
+    INVALID: 2 errors, 0 warnings
+
+    """
+  with_tool(() => {
+    expect run_command("--stacks", input: input) == CommandResult { exit_code: 1, stdout }
+  })
+}

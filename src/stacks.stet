@@ -11,7 +11,16 @@ pub fn check(containers: [Container], edit findings: Findings) {
   claim findings.extends(old findings)
 
   claimed = occupancy.by_space(containers)
-  for container in containers { check_support(container, claimed, edit findings) }
+  long_units = first_long_units(containers)
+  for container in containers {
+    check_support(container, claimed, edit findings)
+    if container.length() == :twenty and first_just_under(container, long_units) is some(index) {
+      findings.error(
+        container.segment,
+        "{locate(container)} is 20 ft and stands on {locate(containers[index])}",
+      )
+    }
+  }
 }
 
 fn check_support(container: Container, claimed: Map<Cell, List<Size>>, edit findings: Findings) {
@@ -43,6 +52,32 @@ fn drop_from(space: Cell, claimed: Map<Cell, List<Size>>) -> Int? {
   }
 
   none
+}
+
+// Returns the index of the first unit of 30 ft or more in each space that has one. A space may be
+// claimed by any number, so it isn't searched again for each twenty-footer over it.
+fn first_long_units(containers: [Container]) -> Map<Cell, Size> {
+  var firsts = Map<Cell, Size>()
+  for index, container in containers {
+    if not container.length().is_long { continue }
+    for space in occupancy.spaces_of(container) {
+      if not firsts.has(space) { firsts[space] = index }
+    }
+  }
+
+  firsts
+}
+
+// Of the `units` that are just under a container, returns the one that was sent first.
+fn first_just_under(container: Container, units: Map<Cell, Size>) -> Size? {
+  var under = List<Size>()
+  for space in occupancy.spaces_of(container) {
+    for tier in max(space.tier - max_tier_step, space.lowest_tier())..space.tier {
+      if units.get(Cell { ..space, tier }) is some(index) { under.push(index) }
+    }
+  }
+
+  under.min()
 }
 
 fn locate(container: Container) -> Text {

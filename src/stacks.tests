@@ -40,3 +40,18 @@ test "a gap is reported after the unit's other findings, by rising bay, as the l
 test "breakbulk needs nothing under it, and holds up what's on it" {
   expect found([("0010182", "CN+A+22G1"), ("0010186", "BB+B"), ("0010188", "CN+C+22G1")]).is_empty()
 }
+
+test "a twenty-footer on several long units gets one error, which names the first sent" {
+  (first, second) = each(("0020182", "0040183"), ("0040183", "0020182"))
+  lines = found([("0030184", "CN+T+22G1"), (first, "CN+A+32G1"), (second, "CN+B+42G1")])
+  expect lines.filter(line => line.starts_with("error: "))
+    == ["error: segment 11: T at 0030184 is 20 ft and stands on A at {first}"]
+}
+
+test "a twenty-footer in an even bay is checked in both stacks, with its gap first" {
+  expect found([("0020182", "CN+F+42G1"), ("0040184", "CN+T+22G1")]) == [
+    "error: segment 16: T is 20 ft and needs an odd bay, but is at 0040184",
+    "warning: segment 16: T at 0040184 has nothing under it in bay 005",
+    "error: segment 16: T at 0040184 is 20 ft and stands on F at 0020182",
+  ]
+}
