@@ -1,16 +1,18 @@
-// bayplan [--stacks] [FILE]
+// bayplan [--stacks] [--rotation PORTS] [FILE]
 import cli
 import io
 import ./report
+import ./rotation { Rotation }
 
 // Validates a BAPLIE 2.2 stowage message, and prints its bays, its containers and their clashes.
 // Exits with 0 if it's valid, and 1 if it has errors.
 data Options {
   file: cli.FileOrDash?,  // the message; standard input if it's - or left out
   stacks: Bool,           // check what each unit stands on
+  rotation: Text?,        // check that too, and list the restows at each port, as in GBFXT,SGSIN
 }
 
-Options is cli.Cli { file as "FILE" }
+Options is cli.Cli { file as "FILE", rotation as "--rotation PORTS" }
 
 fn main() -> u8 {
   claim after io.Reader.read_all(_) returned bytes { report.build(bytes, _) called }
@@ -29,11 +31,17 @@ fn main() -> u8 {
   }
 
   options = cli.read<Options>("bayplan") catch e { return cli.report(e) }
+  var extras = report.Extras { stacks: options.stacks }
+  if options.rotation is some(ports) {
+    extras.rotation = Rotation.parse(ports)
+      else return cli.report(cli.invalid("bayplan", "--rotation has an empty port"))
+  }
+
   input = io.reader_or_stdin(options.file?.path()).read_all() catch e {
     return io.report(2, "bayplan: {e}")
   }
 
-  checked = report.build(input, report.Extras { stacks: options.stacks })
+  checked = report.build(input, extras)
   io.write_stdout(checked.text) catch e {
     // A planner who quits a pager early has seen what they wanted.
     if e.reason != :closed {

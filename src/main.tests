@@ -176,3 +176,14 @@ test "a twenty-footer on a longer unit is an error, unless the deck is between t
     expect run_command("--stacks", input: input) == CommandResult { exit_code: 1, stdout }
   })
 }
+
+test "a rotation with an empty port exits with 2" with scenarios {
+  input = message([("0010182", "GBFXT", "CN+TSTU0000014+22G1")])
+  with_tool(() => {
+    for ports in ["GBFXT,,SGSIN", "''", "'GBFXT, '"] {
+      refused = run_command("--rotation {ports}", input: input)
+      expect refused.exit_code == 2 and refused.stdout == ""
+      expect refused.stderr == "bayplan: --rotation has an empty port (see --help)\n"
+    }
+  })
+}

@@ -9,6 +9,8 @@ import ./edifact { Segment }
 import ./envelope
 import ./findings { Finding, Findings, is_printable, shows }
 import ./occupancy
+import ./restows
+import ./rotation { Rotation }
 import ./stacks
 
 part proofs/report
@@ -16,7 +18,9 @@ part proofs/report
 const max_aligned_size = 60  // In bytes. No listed field of a sound message comes near it.
 
 // What's only done if it's asked for, since a plan of one carrier's cargo has gaps.
-pub data Extras { stacks: Bool = false }
+pub data Extras { stacks: Bool = false, rotation: Rotation? = none }
+
+fn Extras.checks_stacks(self) -> Bool { @stacks or @rotation is not none }
 
 pub data Report { text: Text, is_valid: Bool }
 
@@ -65,10 +69,10 @@ fn validate_with(input: [u8], extras: Extras) -> Validated {
   // The extras only add findings, and with none, nothing changes.
   claim identical(result.plans, validate(input).plans)
   claim result.findings.extends(validate(input).findings)
-  claim extras.stacks or result.findings == validate(input).findings
+  claim extras.checks_stacks() or result.findings == validate(input).findings
 
   var validated = validate(input)
-  if extras.stacks {
+  if extras.checks_stacks() {
     for plan in validated.plans { stacks.check(plan.containers, edit validated.findings) }
   }
 
@@ -100,6 +104,7 @@ pub fn build(input: [u8], extras: Extras = Extras {}) -> Report {
     paragraphs.append(diagrams.draw(plan.containers))
     if not plan.containers.is_empty() { paragraphs.push(listing(plan.containers)) }
     paragraphs.push(summary(plan))
+    if extras.rotation is some(rotation) { paragraphs.push(port_calls(plan.containers, rotation)) }
   }
 
   // The findings come last, so that they're still on the screen after a long plan.
@@ -265,6 +270,17 @@ fn summary(plan: Plan) -> Text {
   }
 
   text
+}
+
+fn port_calls(listed: [Container], rotation: Rotation) -> Text {
+  voyage = restows.follow(listed, rotation)
+  var lines = List<Text>()
+  for call in voyage.calls {
+    lines.push("{replace_control_chars(call.port_code)}: {call.units_off.with_noun("unit")} off")
+  }
+
+  lines.push("Staying aboard: {voyage.units_staying.with_noun("unit")}")
+  lines.join("\n")
 }
 
 fn or_dash(text: Str) -> Text {
