@@ -187,3 +187,214 @@ test "a rotation with an empty port exits with 2" with scenarios {
     }
   })
 }
+
+test "lifting a forty-footer lifts what's over both its ends, even on deck" with scenarios {
+  input = message([
+    ("0130102", "GBFXT", "CN+TSTU0000014+22G1"),
+    ("0150102", "CNSHA", "CN+TSTU0000020+22G1"),
+    ("0140104", "SGSIN", "CN+TSTU0000035+42G1"),
+    ("0150182", "", "CN+TSTU0000040+22G1"),
+    ("0130182", "GBFXT", "CN+TSTU0000056+22G1"),
+    ("0140282", "SGSIN", "CN+TSTU0000061+42G1"),
+  ])
+  stdout = """
+    Message 1: vessel ORION, voyage 7E, from NLRTM to GBFXT
+
+    Bays are seen from astern, with port on the left. Cells show tonnes.
+    [12] 20 ft   <12> 30 ft or more, in both its bays   ?12? length in doubt   XXXX clash
+
+    Bay 013
+          02   01
+      82 <12> [12]
+    deck =========
+      04   .  <12>
+      02   .  [12]
+
+    Bay 015
+          02   01
+      82 <12> [12]
+    deck =========
+      04   .  <12>
+      02   .  [12]
+
+    Position  Container    Type  Length      kg  From   To     Note
+    0130102   TSTU0000014  22G1   20 ft  12,000  NLRTM  GBFXT
+    0130182   TSTU0000056  22G1   20 ft  12,000  NLRTM  GBFXT
+    0140104   TSTU0000035  42G1   40 ft  12,000  NLRTM  SGSIN
+    0140282   TSTU0000061  42G1   40 ft  12,000  NLRTM  SGSIN
+    0150102   TSTU0000020  22G1   20 ft  12,000  NLRTM  CNSHA
+    0150182   TSTU0000040  22G1   20 ft  12,000  NLRTM  -
+
+    6 units listed, 0 not placed. Known weights total 72,000 kg.
+    Segments not read: BGM (1)
+
+    GBFXT: 2 units off, 2 restows
+      0140104 TSTU0000035 for SGSIN
+      0150182 TSTU0000040 for -
+    SGSIN: 2 units off, 1 restow
+      0150182 TSTU0000040 for -
+    Staying aboard: 2 units
+
+    VALID: 0 errors, 0 warnings
+
+    """
+  with_tool(() => {
+    expect run_command("--rotation GBFXT,SGSIN", input: input)
+      == CommandResult { exit_code: 0, stdout }
+  })
+}
+
+test "breakbulk is above its flat rack, and attached equipment is never a restow" with scenarios {
+  input = message([
+    ("0140182", "SGSIN", "BB+NLRTM00001"),
+    ("0140182", "GBFXT", "CN+TSTU0000014+42P3"),
+    ("0140282", "SGSIN", "CN+TSTU0000020+42P3"),
+    ("0140282", "GBFXT", "BB+NLRTM00002"),
+    ("0140382", "GBFXT", "CN+TSTU0000035+42G1"),
+    ("0140384", "SGSIN", "CN+TSTU0000040+42P3'EQA+CN+TSTU0000056"),
+  ])
+  stdout = """
+    Message 1: vessel ORION, voyage 7E, from NLRTM to GBFXT
+
+    Bays are seen from astern, with port on the left. Cells show tonnes.
+    [12] 20 ft   <12> 30 ft or more, in both its bays   ?12? length in doubt   XXXX clash
+
+    Bay 013
+          04   02   01   03
+      84   .    .    .  <12>
+      82   .  <24> <24> <12>
+    deck ===================
+
+    Bay 015
+          04   02   01   03
+      84   .    .    .  <12>
+      82   .  <24> <24> <12>
+    deck ===================
+
+    Position  Container    Type  Length      kg  From   To     Note
+    0140182   NLRTM00001   -       ? ft  12,000  NLRTM  SGSIN  kind BB
+    0140182   TSTU0000014  42P3   40 ft  12,000  NLRTM  GBFXT
+    0140282   TSTU0000020  42P3   40 ft  12,000  NLRTM  SGSIN
+    0140282   NLRTM00002   -       ? ft  12,000  NLRTM  GBFXT  kind BB
+    0140382   TSTU0000035  42G1   40 ft  12,000  NLRTM  GBFXT
+    0140384   TSTU0000040  42P3   40 ft  12,000  NLRTM  SGSIN
+    0140384   TSTU0000056  -       ? ft       -  NLRTM  SGSIN  attached
+
+    7 units listed, 0 not placed. Known weights total 72,000 kg.
+    Segments not read: BGM (1)
+
+    GBFXT: 3 units off, 2 restows
+      0140182 NLRTM00001 for SGSIN
+      0140384 TSTU0000040 for SGSIN
+    SGSIN: 4 units off, 0 restows
+    Staying aboard: 0 units
+
+    VALID: 0 errors, 0 warnings
+
+    """
+  with_tool(() => {
+    expect run_command("--rotation GBFXT,SGSIN", input: input)
+      == CommandResult { exit_code: 0, stdout }
+  })
+}
+
+test "ports are compared without spaces or case, and a second call takes nothing off"
+    with scenarios {
+  input = message([
+    ("0010182", "gb fxt", "CN+TSTU0000014+22G1"),
+    ("0010184", "sgsin", "CN+TSTU0000020+22G1"),
+    ("0010186", "CNSHA", "CN+TSTU0000035+22G1"),
+    ("AFT", "GBFXT", "CN+TSTU0000040+22G1"),
+  ])
+  stdout = """
+    Message 1: vessel ORION, voyage 7E, from NLRTM to GBFXT
+
+    Bays are seen from astern, with port on the left. Cells show tonnes.
+    [12] 20 ft   <12> 30 ft or more, in both its bays   ?12? length in doubt   XXXX clash
+
+    Bay 001
+          02   01
+      86   .  [12]
+      84   .  [12]
+      82   .  [12]
+    deck =========
+
+    Position  Container    Type  Length      kg  From   To      Note
+    0010182   TSTU0000014  22G1   20 ft  12,000  NLRTM  gb fxt
+    0010184   TSTU0000020  22G1   20 ft  12,000  NLRTM  sgsin
+    0010186   TSTU0000035  22G1   20 ft  12,000  NLRTM  CNSHA
+    AFT       TSTU0000040  22G1   20 ft  12,000  NLRTM  GBFXT   NOT PLACED
+
+    4 units listed, 1 not placed. Known weights total 48,000 kg.
+    Segments not read: BGM (1)
+
+    GBFXT: 2 units off, 2 restows
+      0010184 TSTU0000020 for sgsin
+      0010186 TSTU0000035 for CNSHA
+    SGSIN: 1 unit off, 1 restow
+      0010186 TSTU0000035 for CNSHA
+    GBFXT: 0 units off, 0 restows
+    Staying aboard: 1 unit
+
+    error: segment 22: position "AFT" isn't a bay, row and tier (BBBRRTT)
+    INVALID: 1 error, 0 warnings
+
+    """
+  with_tool(() => {
+    expect run_command("--stacks --rotation 'gbfxt, SG SIN,GBFXT'", input: input)
+      == CommandResult { exit_code: 1, stdout }
+  })
+}
+
+test "units in a clash aren't above each other, and a rotation checks the stacks too"
+    with scenarios {
+  input = message([
+    ("0140182", "SGSIN", "CN+TSTU0000014+42G1"),
+    ("0140184", "GBFXT", "CN+TSTU0000020+42G1"),
+    ("0150184", "SGSIN", "CN+TSTU0000035+22G1"),
+    ("0140186", "SGSIN", "CN+TSTU0000040+42G1"),
+  ])
+  stdout = """
+    Message 1: vessel ORION, voyage 7E, from NLRTM to GBFXT
+
+    Bays are seen from astern, with port on the left. Cells show tonnes.
+    [12] 20 ft   <12> 30 ft or more, in both its bays   ?12? length in doubt   XXXX clash
+
+    Bay 013
+          02   01
+      86   .  <12>
+      84   .  <12>
+      82   .  <12>
+    deck =========
+
+    Bay 015
+          02   01
+      86   .  <12>
+      84   .  XXXX
+      82   .  <12>
+    deck =========
+
+    Position  Container    Type  Length      kg  From   To     Note
+    0140182   TSTU0000014  42G1   40 ft  12,000  NLRTM  SGSIN
+    0140184   TSTU0000020  42G1   40 ft  12,000  NLRTM  GBFXT
+    0140186   TSTU0000040  42G1   40 ft  12,000  NLRTM  SGSIN
+    0150184   TSTU0000035  22G1   20 ft  12,000  NLRTM  SGSIN
+
+    4 units listed, 0 not placed. Known weights total 48,000 kg.
+    Segments not read: BGM (1)
+
+    GBFXT: 1 unit off, 1 restow
+      0140186 TSTU0000040 for SGSIN
+    SGSIN: 3 units off, 0 restows
+    Staying aboard: 0 units
+
+    error: segment 21: clash in 0150184: TSTU0000020 (40 ft at 0140184) and TSTU0000035 (20 ft at 0150184)
+    error: segment 21: TSTU0000035 at 0150184 is 20 ft and stands on TSTU0000014 at 0140182
+    INVALID: 2 errors, 0 warnings
+
+    """
+  with_tool(() => {
+    expect run_command("--rotation GBFXT,SGSIN", input: input)
+      == CommandResult { exit_code: 1, stdout }
+  })
+}

@@ -100,7 +100,7 @@ pub fn holder(containers: [Container], claimants: [Size]) -> Size? {
 }
 
 // Returns the spaces in which containers collide, with all of their claimants.
-fn clashes(containers: [Container]) -> Map<Cell, List<Size>> {
+pub fn clashes(containers: [Container]) -> Map<Cell, List<Size>> {
   // A space in which two containers collide is a clash, which names both.
   claim every a in 0..containers.size, b in 0..containers.size, space: Cell {
     if collide(containers, a, b, space) {

@@ -224,7 +224,6 @@ fn as_table(rows: [List<Text>]) -> Text {
   unicode.format_table(rows, [:left, :left, :left, :right, :right]).trim_end()
 }
 
-// Containers with no readable position come last.
 fn rows_for(listed: [Container]) -> List<List<Text>> {
   // Each container has exactly one row, which names it.
   claim is_permutation(
@@ -232,8 +231,12 @@ fn rows_for(listed: [Container]) -> List<List<Text>> {
     listed.map(container => name_for(container.number, container.segment)),
   )
 
-  ordered = listed.sorted_by(container => (container.cell is none, container.cell?.code() else ""))
-  ordered.map(container => row(container))
+  in_list_order(listed).map(container => row(container))
+}
+
+// Containers with no readable position come last.
+fn in_list_order(listed: [Container]) -> List<Container> {
+  listed.sorted_by(container => (container.cell is none, container.cell?.code() else ""))
 }
 
 fn row(container: Container) -> List<Text> {
@@ -273,14 +276,23 @@ fn summary(plan: Plan) -> Text {
 }
 
 fn port_calls(listed: [Container], rotation: Rotation) -> Text {
-  voyage = restows.follow(listed, rotation)
+  ordered = in_list_order(listed)
+  voyage = restows.follow(ordered, rotation)
   var lines = List<Text>()
   for call in voyage.calls {
-    lines.push("{replace_control_chars(call.port_code)}: {call.units_off.with_noun("unit")} off")
+    counts = "{call.units_off.with_noun("unit")} off, {call.restows.size.with_noun("restow")}"
+    lines.push("{replace_control_chars(call.port_code)}: {counts}")
+    for index in call.restows { lines.push(restow_line(ordered[index])) }
   }
 
   lines.push("Staying aboard: {voyage.units_staying.with_noun("unit")}")
   lines.join("\n")
+}
+
+// As a table's cell, an untidy name or port is shown just as it is in the list.
+fn restow_line(container: Container) -> Text {
+  cell = container.cell else panic("a restow has a position")
+  as_table([["  {cell.code()} {container.name()} for {or_dash(container.discharge_port)}"]])
 }
 
 fn or_dash(text: Str) -> Text {

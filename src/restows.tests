@@ -12,8 +12,8 @@ test "each message counts its own units, even if they're attached or unplaced, o
   first = message([("0010182", "A", "CN+RACK+22P1'EQA+CN+FLAT"), ("AFT", "B", "CN+LOST+22G1")])
   second = message([("0010184", "", "CN+X+22G1"), ("0010186", "C", "CN+Y+22G1")])
   expect printed(first + second + message([]), "A,B") == [
-    "A: 2 units off\nB: 1 unit off\nStaying aboard: 0 units",
-    "A: 0 units off\nB: 0 units off\nStaying aboard: 2 units",
-    "A: 0 units off\nB: 0 units off\nStaying aboard: 0 units",
+    "A: 2 units off, 0 restows\nB: 1 unit off, 0 restows\nStaying aboard: 0 units",
+    "A: 0 units off, 0 restows\nB: 0 units off, 0 restows\nStaying aboard: 2 units",
+    "A: 0 units off, 0 restows\nB: 0 units off, 0 restows\nStaying aboard: 0 units",
   ]
 }
