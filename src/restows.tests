@@ -1,5 +1,5 @@
 import ./report { Extras }
-import ./samples { message }
+import ./samples { Port, message }
 
 // The paragraph that a rotation adds to each plan.
 fn printed(input: Str, ports: Str) -> List<Text> {
@@ -16,4 +16,81 @@ test "each message counts its own units, even if they're attached or unplaced, o
     "A: 0 units off, 0 restows\nB: 0 units off, 0 restows\nStaying aboard: 2 units",
     "A: 0 units off, 0 restows\nB: 0 units off, 0 restows\nStaying aboard: 0 units",
   ]
+}
+
+test "breakbulk isn't above a rack in a clash, even after the third unit has come off" {
+  input = message([
+    ("0010182", "A", "CN+BOX+22G1"),
+    ("0010182", "B", "CN+RACK+22P1"),
+    ("0010182", "", "BB+CRANE"),
+  ])
+  expect printed(input, "A,B")
+    == ["A: 1 unit off, 0 restows\nB: 1 unit off, 0 restows\nStaying aboard: 1 unit"]
+}
+
+test "breakbulk on two racks is lifted with either, and lifts what's over both" {
+  input = message([
+    ("0030184", "", "CN+TOP+22G1"),
+    ("0020182", "B", "BB+CRANE"),
+    ("0030182", "B", "CN+AFT+22P1"),
+    ("0010182", "A", "CN+FORE+22P1"),
+  ])
+  expect printed(input, "A") == [
+    "A: 1 unit off, 2 restows\n  0020182 CRANE for B\n  0030184 TOP for -\nStaying aboard: 3 units",
+  ]
+}
+
+// The rest of this file is a model, in the ticket's words.
+fn is_modeled_above(load: [samples.Unit], upper: samples.Unit, lower: samples.Unit) -> Bool {
+  upper.spaces().any(space => {
+    others = load.filter(unit => unit.spaces().has(space) and unit.piece != :breakbulk)
+    is_on_rack =
+      upper.piece == :breakbulk and lower.piece is :short_rack | :long_rack and others == [lower]
+    is_on_rack
+      or lower.spaces()
+        .any(((bay, row, tier)) => (bay, row) == (space.0, space.1) and tier < space.2)
+  })
+}
+
+fn modeled_paragraph(load: [samples.Unit], ports: [Port]) -> Text {
+  var aboard = load.sorted_by(unit => unit.position()), text = ""
+  for call in ports {
+    off = aboard.filter(unit => unit.to?.code == call.code)
+    var lifted = copy off
+    while aboard.first_where(
+      unit => not lifted.has(unit) and lifted.any(other => is_modeled_above(load, unit, other))
+    ) is some(next) {
+      lifted.push(next)
+    }
+
+    aboard.retain(unit => not off.has(unit))
+    moved = aboard.filter(unit => lifted.has(unit))
+    text += "{call.code}: {counted(off)} off, {moved.size.with_noun("restow")}\n"
+    for unit in moved {
+      text += "  {unit.position()} {unit.name} for {unit.to?.written else "-"}\n"
+    }
+  }
+
+  text + "Staying aboard: {counted(aboard)}"
+}
+
+fn counted(units: [samples.Unit]) -> Text {
+  (units.size + units.count(unit => unit.has_attachment)).with_noun("unit")
+}
+
+type Ports = List<Port> where 1 <= it.size <= 4
+
+test "a rotation adds just the model's paragraph to what --stacks prints" (
+  seed: u32,
+  ports: Ports,
+) {
+  rotation = Rotation.parse(ports.map(call => call.written).join(","))
+  for round in 0..10 {
+    load = samples.random_load(Int(seed) * 10 + round)
+    input = samples.message_for(load)
+    checked = report.build(input, Extras { stacks: true })
+    totals_end = "Segments not read: BGM (1)\n\n"
+    text = checked.text.replace(totals_end, "{totals_end}{modeled_paragraph(load, ports)}\n\n")
+    expect report.build(input, Extras { rotation }) == report.Report { ..checked, text }
+  }
 }
