@@ -40,6 +40,17 @@ test "breakbulk on two racks is lifted with either, and lifts what's over both" 
   ]
 }
 
+test "untidy names and ports are shown as in the list, with no control character" {
+  input =
+    message([("0010182", "A\u{1B}", "CN+X+22G1"), ("010186", "b\u{7} ", "CN+Y\u{200E}\u{1B}+22G1")])
+  expect printed(input, "a\u{1B}") == [
+    "A\u{FFFD}: 1 unit off, 1 restow\n  0010186 Y\u{FFFD} for b\u{FFFD}\nStaying aboard: 1 unit",
+  ]
+  text = report.build(input, Extras { stacks: true }).text
+  expect text.contains("\n0010186   Y\u{FFFD} ") and text.contains("NLRTM  b\u{FFFD}\n")
+  expect text.contains(": Y\u{FFFD} at 0010186 has nothing under it")
+}
+
 // The rest of this file is a model, in the ticket's words.
 fn is_modeled_above(load: [samples.Unit], upper: samples.Unit, lower: samples.Unit) -> Bool {
   upper.spaces().any(space => {
