@@ -11,7 +11,7 @@ pub spec fn occupies(container: Container, space: Cell) -> Bool {
 }
 
 // The space holds one flat rack, and otherwise only breakbulk.
-spec fn is_loaded_rack(containers: [Container], space: Cell) -> Bool {
+pub spec fn is_loaded_rack(containers: [Container], space: Cell) -> Bool {
   any rack in 0..containers.size {
     occupies(containers[rack], space)
       and containers[rack].is_flat_rack()

@@ -93,11 +93,22 @@ pub fn build(input: [u8], extras: Extras = Extras {}) -> Report {
     plan.containers.is_empty() or result.text.contains(listing(plan.containers))
   }
 
+  // Whatever the extras, it has every finding and diagram that it has without them.
+  claim every finding in validate(input).findings.all { prints(result.text, finding) }
+  claim if validate(input).findings.has_error() { not result.is_valid }
+  claim every plan in validate(input).plans, drawing in diagrams.draw(plan.containers) {
+    result.text.contains(drawing)
+  }
+
   validated = validate_with(input, extras)
   var paragraphs = List<Text>()
   for at, plan in validated.plans {
     invariant every done in validated.plans[..at] {
       done.containers.is_empty() or paragraphs.has(listing(done.containers))
+    }
+
+    invariant every done in validated.plans[..at], drawing in diagrams.draw(done.containers) {
+      paragraphs.has(drawing)
     }
 
     paragraphs.push(title(plan.heading))
@@ -231,12 +242,13 @@ fn rows_for(listed: [Container]) -> List<List<Text>> {
     listed.map(container => name_for(container.number, container.segment)),
   )
 
-  in_list_order(listed).map(container => row(container))
+  ordered = listed.sorted_by(container => list_order(container))
+  ordered.map(container => row(container))
 }
 
 // Containers with no readable position come last.
-fn in_list_order(listed: [Container]) -> List<Container> {
-  listed.sorted_by(container => (container.cell is none, container.cell?.code() else ""))
+fn list_order(container: Container) -> (Bool, Text) {
+  (container.cell is none, container.cell?.code() else "")
 }
 
 fn row(container: Container) -> List<Text> {
@@ -276,7 +288,7 @@ fn summary(plan: Plan) -> Text {
 }
 
 fn port_calls(listed: [Container], rotation: Rotation) -> Text {
-  ordered = in_list_order(listed)
+  ordered = listed.sorted_by(container => list_order(container))
   voyage = restows.follow(ordered, rotation)
   var lines = List<Text>()
   for call in voyage.calls {
