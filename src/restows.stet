@@ -4,6 +4,8 @@ import ./containers { Container }
 import ./occupancy
 import ./rotation { Rotation }
 
+part proofs/restows
+
 // `restows` has indexes of containers, in rising order.
 pub data Call { port_code: Text, units_off: Int, restows: List<Size> }
 pub data Voyage { calls: List<Call>, units_staying: Int }
@@ -17,11 +19,73 @@ data Footing { column: Column, level: Int }
 // A unit's `height` is more than that of any unit which it's above.
 data Unit { off_at: Size?, height: Int, footings: List<Footing> }
 
+spec fn is_above(containers: [Container], upper: Container, lower: Container) -> Bool {
+  any high: Cell, low: Cell {
+    occupancy.occupies(upper, high)
+      and occupancy.occupies(lower, low)
+      and is_above_in(containers, upper, high, lower, low)
+  }
+}
+
+// The two are in the spaces `high` and `low`.
+spec fn is_above_in(
+  containers: [Container],
+  upper: Container,
+  high: Cell,
+  lower: Container,
+  low: Cell,
+) -> Bool {
+  if high == low {
+    upper.is_breakbulk() and lower.is_flat_rack() and occupancy.is_loaded_rack(containers, low)
+  } else {
+    high.bay == low.bay and high.row == low.row and high.tier > low.tier
+  }
+}
+
+spec fn is_rising(indexes: [Size]) -> Bool {
+  every i in 0..indexes.size, j in 0..i { indexes[j] < indexes[i] }
+}
+
 pub fn follow(containers: [Container], rotation: Rotation) -> Voyage {
+  spec off_at = containers.map(container => rotation.first_call_at(container.discharge_port))
+
+  // Each unit is counted once: at its own call, or else as staying.
+  claim result.calls.size == rotation.ports.size
+  claim every at, call in result.calls {
+    call.port_code == rotation.ports[at] and call.units_off == off_at.count(off => off == at)
+  }
+
+  claim result.units_staying == off_at.count(off => off is none)
+  claim result.calls.sum(call => call.units_off) + result.units_staying == containers.size
+
+  // A unit is a restow just when it's going further, and is above one that's off or a restow.
+  // Nothing is above itself, even through others, so restows can't just account for each other.
+  claim every at, call in result.calls, upper in 0..containers.size {
+    call.restows.has(upper)
+      == ((off_at[upper] else at + 1) > at and any lower in 0..containers.size {
+        (off_at[lower] == at or call.restows.has(lower))
+          and is_above(containers, containers[upper], containers[lower])
+      })
+  }
+
+  claim every call in result.calls { is_rising(call.restows) }
+
   units = as_units(containers, rotation)
   order = bottom_up(units)
   var calls = List<Call>()
   for call, port_code in rotation.ports {
+    invariant calls.size == call
+    invariant calls.sum(done => done.units_off)
+      == units.count(unit => not unit.stays_after(call - 1))
+    invariant every at, done in calls {
+      are_restows(units, at, done.restows) and is_rising(done.restows)
+    }
+
+    invariant every at, done in calls {
+      done.port_code == rotation.ports[at]
+        and done.units_off == units.count(unit => unit.off_at == at)
+    }
+
     units_off = units.count(unit => unit.off_at == call)
     calls.push(Call { port_code, units_off, restows: restows_at(units, order, call) })
   }
@@ -30,19 +94,48 @@ pub fn follow(containers: [Container], rotation: Rotation) -> Voyage {
 }
 
 fn as_units(containers: [Container], rotation: Rotation) -> List<Unit> {
+  claim result.size == containers.size
+  claim result.map(unit => unit.off_at)
+    == containers.map(container => rotation.first_call_at(container.discharge_port))
+  claim every unit in result {
+    if unit.off_at is some(call) { call < rotation.ports.size }
+  }
+
+  claim every upper in 0..result.size, lower in 0..result.size {
+    covers(result[upper].footings, result[lower].footings)
+      == is_above(containers, containers[upper], containers[lower])
+  }
+
+  claim has_heights(result)
+
   clashes = occupancy.clashes(containers)
-  containers.map(container => Unit {
+  units = containers.map(container => Unit {
     off_at: rotation.first_call_at(container.discharge_port),
     height: if container.cell is some(cell) { level(cell, container.is_breakbulk()) } else { 0 },
     footings: footings_of(container, clashes),
   })
+
+  prove every upper in 0..units.size, lower in 0..units.size {
+    covers(units[upper].footings, units[lower].footings)
+      == is_above(containers, containers[upper], containers[lower])
+  } by {
+    covers_is_above(containers, clashes, upper, units[upper].footings, lower, units[lower].footings)
+  }
+
+  units
 }
 
 fn footings_of(container: Container, clashes: Map<Cell, List<Size>>) -> List<Footing> {
-  occupancy.spaces_of(container).map(space => Footing {
+  claim are_footings(result, container, clashes)
+
+  occupancy.spaces_of(container).map(space => footing_in(space, container, clashes))
+}
+
+fn footing_in(space: Cell, container: Container, clashes: Map<Cell, List<Size>>) -> Footing {
+  Footing {
     column: Column { bay: space.bay, row: space.row },
     level: level(space, container.is_breakbulk() and not clashes.has(space)),
-  })
+  }
 }
 
 fn level(cell: Cell, is_on_top: Bool) -> Int {
@@ -50,15 +143,34 @@ fn level(cell: Cell, is_on_top: Bool) -> Int {
 }
 
 fn bottom_up(units: [Unit]) -> List<Size> {
+  claim is_bottom_up(units, result)
+
   List.filled_by(units.size, index => Size(index)).sorted_by(index => units[index].height)
 }
 
 // From the bottom up, all that's under a unit has been settled by its turn, so one pass will do.
 fn restows_at(units: [Unit], order: [Size], call: Size) -> List<Size> {
+  proved require has_heights(units) and is_bottom_up(units, order)
+  claim are_restows(units, call, result)
+  claim is_rising(result)
+
   var restows = List<Size>(), lowest_lifted = Map<Column, Int>()
-  for index in order {
+  for at, index in order {
+    invariant every done in restows { order[..at].has(done) }
+    invariant every i in 0..restows.size, j in 0..i { restows[i] != restows[j] }
+    invariant every i in 0..at {
+      restows.has(order[i]) == must_move(units, call, restows, order[i])
+    }
+
+    invariant every footing: Footing {
+      clears(footing, lowest_lifted) == any i in 0..at {
+        is_lifted(units, call, restows, order[i]) and tops(footing, units[order[i]].footings)
+      }
+    }
+
     unit = units[index]
     is_restow = unit.stays_after(call) and unit.is_over(lowest_lifted)
+    prove is_restow == must_move(units, call, restows, index)
     if is_restow { restows.push(index) }
     if is_restow or unit.off_at == call { unit.lift(edit lowest_lifted) }
   }
@@ -66,14 +178,25 @@ fn restows_at(units: [Unit], order: [Size], call: Size) -> List<Size> {
   restows.sorted()
 }
 
-fn Unit.stays_after(self, call: Size) -> Bool { not (@off_at is some(off) and off <= call) }
+fn Unit.stays_after(self, call: Int) -> Bool { not (@off_at is some(off) and off <= call) }
 
 fn Unit.is_over(self, levels: Map<Column, Int>) -> Bool {
+  claim result == any footing in @footings { clears(footing, levels) }
+
   @footings.any(footing => levels.get(footing.column) is some(lower) and lower < footing.level)
 }
 
 fn Unit.lift(self, edit lowest_lifted: Map<Column, Int>) {
-  for footing in @footings {
+  claim every other: Footing {
+    clears(other, lowest_lifted) == (clears(other, old lowest_lifted) or tops(other, @footings))
+  }
+
+  for at, footing in @footings {
+    invariant every other: Footing {
+      clears(other, lowest_lifted)
+        == (clears(other, old lowest_lifted) or tops(other, @footings[..at]))
+    }
+
     edit lowest = lowest_lifted.get_or_insert(footing.column, footing.level)
     lowest = min(lowest, footing.level)
   }

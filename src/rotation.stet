@@ -11,6 +11,13 @@ pub fn Rotation.parse(text: Str) -> Rotation? {
 }
 
 // Calls count from 0. No port is blank, so a missing one is never called at.
-pub fn Rotation.first_call_at(self, written: Str) -> Size? { @ports.find(port_code(written)) }
+pub fn Rotation.first_call_at(self, written: Str) -> Size? {
+  claim (result is none) == not @ports.has(port_code(written))
+  claim if result is some(call) {
+    @ports.get(call) == port_code(written) and not @ports[..call].has(port_code(written))
+  }
+
+  @ports.find(port_code(written))
+}
 
 fn port_code(written: Str) -> Text { unicode.upper(written.replace(" ", "")) }
