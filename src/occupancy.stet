@@ -52,8 +52,16 @@ pub fn by_space(containers: [Container]) -> Map<Cell, List<Size>> {
     (result.get(space) else []) == claimants_of(containers, containers.size, space)
   }
 
+  claim every space: Cell {
+    result.has(space) == any container in containers { occupies(container, space) }
+  }
+
   var claimants = Map<Cell, List<Size>>()
   for index, container in containers {
+    invariant every space: Cell {
+      claimants.has(space) == any done in containers[..index] { occupies(done, space) }
+    }
+
     invariant every space: Cell {
       (claimants.get(space) else []) == claimants_of(containers, index, space)
     }
@@ -71,7 +79,15 @@ fn add_claimant(edit claimants: Map<Cell, List<Size>>, spaces: [Cell], index: Si
       == ((old claimants).get(space) else []) + if spaces.has(space) { [index] } else { [] }
   }
 
+  claim every space: Cell {
+    claimants.has(space) == ((old claimants).has(space) or spaces.has(space))
+  }
+
   for at, taken in spaces {
+    invariant every space: Cell {
+      claimants.has(space) == ((old claimants).has(space) or spaces[..at].has(space))
+    }
+
     invariant every space: Cell {
       (claimants.get(space) else [])
         == ((old claimants).get(space) else []) + if spaces[..at].has(space) { [index] } else { [] }

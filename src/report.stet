@@ -71,9 +71,19 @@ fn validate_with(input: [u8], extras: Extras) -> Validated {
   claim result.findings.extends(validate(input).findings)
   claim extras.checks_stacks() or result.findings == validate(input).findings
 
+  claim result.findings.has_error()
+    == (validate(input).findings.has_error()
+      or extras.checks_stacks() and any plan in result.plans { stacks.has_fault(plan.containers) })
+
   var validated = validate(input)
   if extras.checks_stacks() {
-    for plan in validated.plans { stacks.check(plan.containers, edit validated.findings) }
+    for at, plan in validated.plans {
+      invariant validated.findings.has_error()
+        == (validate(input).findings.has_error()
+          or any done in validated.plans[..at] { stacks.has_fault(done.containers) })
+
+      stacks.check(plan.containers, edit validated.findings)
+    }
   }
 
   validated
