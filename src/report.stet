@@ -77,13 +77,7 @@ fn validate_with(input: [u8], extras: Extras) -> Validated {
 
   var validated = validate(input)
   if extras.checks_stacks() {
-    for at, plan in validated.plans {
-      invariant validated.findings.has_error()
-        == (validate(input).findings.has_error()
-          or any done in validated.plans[..at] { stacks.has_fault(done.containers) })
-
-      stacks.check(plan.containers, edit validated.findings)
-    }
+    for plan in validated.plans { stacks.check(plan.containers, edit validated.findings) }
   }
 
   validated

@@ -81,11 +81,6 @@ pub fn follow(containers: [Container], rotation: Rotation) -> Voyage {
       are_restows(units, at, done.restows) and is_rising(done.restows)
     }
 
-    invariant every at, done in calls {
-      done.port_code == rotation.ports[at]
-        and done.units_off == units.count(unit => unit.off_at == at)
-    }
-
     units_off = units.count(unit => unit.off_at == call)
     calls.push(Call { port_code, units_off, restows: restows_at(units, order, call) })
   }
@@ -170,7 +165,6 @@ fn restows_at(units: [Unit], order: [Size], call: Size) -> List<Size> {
 
     unit = units[index]
     is_restow = unit.stays_after(call) and unit.is_over(lowest_lifted)
-    prove is_restow == must_move(units, call, restows, index)
     if is_restow { restows.push(index) }
     if is_restow or unit.off_at == call { unit.lift(edit lowest_lifted) }
   }

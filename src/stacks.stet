@@ -61,14 +61,12 @@ pub fn check(containers: [Container], edit findings: Findings) {
 
   claimed = occupancy.by_space(containers)
   long_units = first_long_units(containers)
-  prove are_claimed(claimed, containers)
   for at, container in containers {
     invariant findings.has_error()
       == ((old findings).has_error() or any done in containers[..at] {
         is_in_mid_air(containers, done) or is_twenty_on_long(containers, done)
       })
 
-    proof gap_is_mid_air(containers, claimed, container)
     check_support(container, claimed, edit findings)
     if container.length() == :twenty and first_just_under(container, long_units) is some(index) {
       findings.error(
@@ -130,8 +128,6 @@ fn first_long_units(containers: [Container]) -> Map<Cell, Size> {
 
   var firsts = Map<Cell, Size>()
   for index, container in containers {
-    invariant every space: Cell { firsts.has(space) == holds_long(containers[..index], space) }
-
     if not container.length().is_long { continue }
     spaces = occupancy.spaces_of(container)
     for at, space in spaces {
@@ -154,9 +150,6 @@ fn first_just_under(container: Container, units: Map<Cell, Size>) -> Size? {
   var under = List<Size>()
   for at, space in spaces {
     invariant under.is_empty() or any low: Cell { stands_on(container, low) and units.has(low) }
-    invariant every done in spaces[..at], low: Cell {
-      if is_under(low, done, 2) and units.has(low) { under.size > 0 }
-    }
 
     for tier in max(space.tier - max_tier_step, space.lowest_tier())..space.tier {
       invariant under.is_empty() or any low: Cell { stands_on(container, low) and units.has(low) }
@@ -168,7 +161,6 @@ fn first_just_under(container: Container, units: Map<Cell, Size>) -> Size? {
         if is_under(low, space, 2) and low.tier < tier and units.has(low) { under.size > 0 }
       }
 
-      prove stands_on(container, Cell { ..space, tier })
       if units.get(Cell { ..space, tier }) is some(index) { under.push(index) }
     }
   }

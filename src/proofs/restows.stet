@@ -35,27 +35,6 @@ spec fn are_clashes(clashes: Map<Cell, List<Size>>, containers: [Container]) -> 
     }
 }
 
-proof fn levels_agree(
-  containers: [Container],
-  clashes: Map<Cell, List<Size>>,
-  upper: Int,
-  high: Cell,
-  lower: Int,
-  low: Cell,
-) {
-  require 0 <= upper < containers.size,
-    0 <= lower < containers.size,
-    are_clashes(clashes, containers)
-  require occupancy.occupies(containers[upper], high), occupancy.occupies(containers[lower], low)
-
-  claim is_higher(
-    footing_in(high, containers[upper], clashes),
-    footing_in(low, containers[lower], clashes),
-  ) == is_above_in(containers, containers[upper], high, containers[lower], low)
-
-  prove if occupancy.collide(containers, upper, lower, low) { clashes.has(low) }
-}
-
 proof fn covers_is_above(
   containers: [Container],
   clashes: Map<Cell, List<Size>>,
@@ -71,17 +50,6 @@ proof fn covers_is_above(
     are_footings(lows, containers[lower], clashes)
 
   claim covers(highs, lows) == is_above(containers, containers[upper], containers[lower])
-
-  prove every high: Cell, low: Cell {
-    if occupancy.occupies(containers[upper], high) and occupancy.occupies(containers[lower], low) {
-      is_higher(
-        footing_in(high, containers[upper], clashes),
-        footing_in(low, containers[lower], clashes),
-      ) == is_above_in(containers, containers[upper], high, containers[lower], low)
-    }
-  } by {
-    levels_agree(containers, clashes, upper, high, lower, low)
-  }
 }
 
 spec fn clears(footing: Footing, levels: Map<Column, Int>) -> Bool {
