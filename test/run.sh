@@ -70,6 +70,20 @@ expect_exit 0 "$PROGRAM" loaded.edi
 expect_text out '[++]'
 [ "$(grep -c 'kind BB$' out)" = 99999 ]
 
+# The lowest tier comes off first, so the 24 tiers over it are all restows.
+sed "s/^LOC+147+.....02::5'/&LOC+11+GBFXT'/; s/^UNT+300002/UNT+304010/" large.edi > buried.edi
+expect_exit 0 "$PROGRAM" --rotation GBFXT,SGSIN buried.edi
+expect_text out 'GBFXT: 4,008 units off, 95,992 restows'
+expect_text out 'Staying aboard: 95,992 units'
+[ "$(grep -c ' for -$' out)" = 95992 ]
+
+# Half are forty-footers in one cell, and half stand on them. The pairs mustn't each be tried.
+message 100000 2 | sed -e "s/0010002::5'/0020002::5'LOC+11+GBFXT'/" -e 's/0010102::5/0010004::5/' \
+  -e 's/\([02468]\)+22G1/\1+42G1/' > piled.edi
+expect_exit 1 "$PROGRAM" --rotation GBFXT piled.edi
+expect_text out 'GBFXT: 50,000 units off, 50,000 restows'
+[ "$(grep -c 'stands on TSTU0000000 at 0020002$' out)" = 50000 ]
+
 # Looking for a wrapped UNA mustn't search a run of line breaks again from each of them.
 { cat empty.edi; head -c 5000000 /dev/zero | tr '\0' '\n'; cat empty.edi; } > spaced.edi
 expect_exit 0 "$PROGRAM" spaced.edi
