@@ -1,11 +1,12 @@
 # bayplan
 
 Validates an SMDG BAPLIE 2.2 stowage message, draws each bay, lists every container, and reports
-containers that claim the same space.
+containers that claim the same space. It can also check the stacks, and list each port's restows.
 
     stet build                      # writes tmp/main
     tmp/main examples/clash.edi
     tmp/main < examples/valid.edi
+    tmp/main --rotation GBFXT,SGSIN examples/valid.edi
 
 The first example prints [examples/clash.txt](examples/clash.txt), which includes:
 
@@ -23,7 +24,7 @@ Each odd bay that holds anything is drawn from astern. `[23]` is a twenty-footer
 `<26>` is 30 ft or more, and shows in both bays that it fills. `?12?` has a length that's
 unknown or wrong for its bay, and `XXXX` is a clash. A weight of `--` is unknown, and `++` is over
 99 tonnes. A message doesn't give the hull's shape, so a dot may not be a real cell. Nor does it say
-where the deck begins, so tiers from 70 up are drawn on deck, which changes no check.
+where the deck begins, so tiers from 70 up are taken to be on deck.
 
 A container of 30 ft or more in an odd bay is an error. The message can't say which way it points, so
 it claims its own bay and the odd bay on each side.
@@ -40,6 +41,42 @@ One whose EQD is lost in a damaged segment can't be listed at all, and only the 
 It exits with 0 if there are no errors (warnings are allowed), 1 if there are, 2 for a bad command
 line or an unreadable file, and 3 if the output couldn't be written.
 
+## Stacks and restows
+
+These are off unless they're asked for, since a plan of one carrier's cargo has gaps. Each message is
+judged alone.
+
+`--stacks` checks what each unit stands on. A stack is one odd bay and row, either in the hold or on
+deck, and a unit is in every stack where it claims a space. Just under means one or two tiers lower.
+
+- A space with nothing just under it is an error if something is lower in that stack. Otherwise it's
+  a warning if something is lower in another of the unit's stacks, as the hull may have a step.
+  Breakbulk may overhang, so it gets neither.
+- A twenty-footer with a unit of 30 ft or more just under it is an error, which names the first sent.
+
+`--rotation GBFXT,SGSIN` gives the ports in calling order. It checks the stacks too, and adds a
+paragraph after each plan's totals:
+
+    GBFXT: 2 units off, 2 restows
+      0140104 TSTU0000035 for SGSIN
+      0150182 TSTU0000040 for -
+    SGSIN: 2 units off, 1 restow
+      0150182 TSTU0000040 for -
+    Staying aboard: 2 units
+
+- Ports are compared without spaces or case, and an empty one in the rotation exits with 2. A unit
+  comes off at the first call at its discharge port (LOC+11), or else stays aboard.
+- A unit is lifted if it comes off, or is above one that's lifted. Above means at any higher tier of
+  an odd bay and row that both are in, so deck cargo is above the hold. Breakbulk is also above a
+  flat rack whose space it shares without a clash.
+- A lifted unit that doesn't come off is a restow, and goes back where it was. Restows aren't
+  findings. Attached and unplaced units are counted, but are never restows.
+
+There are two limits:
+
+- **The hull's floor is unknown, so a whole stack that floats passes.**
+- **Hatch covers are unknown, so opening one may take more restows than are listed.**
+
 ## What's read
 
 | Segments | What's read and checked |
@@ -50,7 +87,7 @@ line or an unreadable file, and 3 if the output couldn't be written.
 | MEA+WT, MEA+VGM | The weight, in KGM or LBR, and whether it's likely for a container |
 | EQD | The number, its check digit, duplicates, and whether the length suits the bay |
 | EQA | Attached equipment, such as bundled flat racks, which is listed but takes no space of its own |
-| TDT, LOC+5, 61, 9 and 11 | The vessel, voyage and ports, which are shown but not checked |
+| TDT, LOC+5, 61, 9 and 11 | The vessel, voyage and ports, which are shown but not checked. LOC+11 decides where a unit comes off |
 
 ## What's left out
 
@@ -62,7 +99,7 @@ line or an unreadable file, and 3 if the output couldn't be written.
   N and P) get a warning, and are placed by their bay alone. Ro-Ro positions, which have eight digits,
   are errors.
 - Heights, so two half-height containers in one cell are a clash.
-- Stack weights, stability, and whether a container has anything under it.
+- Stack weights and stability. Without `--stacks` or `--rotation`, what a container stands on.
 - A DOS end-of-file mark, or a second byte-order mark, is an error. So joining two sound files that
   each have such a mark gives INVALID.
 - **The format hasn't been checked against SMDG's manual or a real message.** The segment layouts come
@@ -84,9 +121,14 @@ messages.
 | A message that's cut short or has an error never passes | It's an error unless the last segment is UNZ, and each UNH has a UNT with the right count. Every finding is printed. The verdict is VALID just when none is an error, and the exit code follows it unless it's 3 | Finding every other error: input that ends inside a segment, a bad or misplaced UNA, references, headers, missing or unreadable positions and weights, duplicates and wrong lengths. Every warning. That a sound message gets no error |
 | A valid plan's positions all have seven digits | If any LOC+147 gives anything else, the verdict is INVALID | The error's wording |
 | A container is drawn where it's stowed | Which containers are in each space | All of the drawing |
+| With either option, a unit over a gap or a twenty-footer on a longer unit never passes | The verdict is INVALID just when a plan has one of those, breakbulk over a gap aside, or it was already | The findings' number, wording and order, and whom they name. The warning for a step in the hull |
+| Nothing left in place is above a lifted unit, and no restow is needless or listed twice | At each call, a unit is found to be a restow, once, just when it's going further and is above one that comes off there or is a restow | Reading the ports, and dropping their spaces and case. Telling a flat rack or breakbulk by its fields. Putting the units in the list's order, and printing the paragraph |
+| Every unit is counted once | Each count is of just the units whose port is first called at there, or never, and the counts add up to all of the units | The same |
+| The options never remove a finding, or change a diagram or the list | With any options, the report has every finding, diagram and list that it has without them | Their order, and that nothing else in the report changes |
 
 The printed list, diagrams, clashes, errors and verdict are compared with a plain model. It generates
 up to three messages, with every length, several kinds, wrong bays, shared positions, loaded flat
-racks, and attached and unplaced equipment. The built program is run on 100,000 containers.
+racks, and attached and unplaced equipment. The stack findings and the restows each have a plain model
+too. The built program is run on 100,000 containers.
 
 `stet prove --list-claims` prints the claims themselves. Their longer proofs are in src/proofs/.
