@@ -121,7 +121,7 @@ messages.
 | A message that's cut short or has an error never passes | It's an error unless the last segment is UNZ, and each UNH has a UNT with the right count. Every finding is printed. The verdict is VALID just when none is an error, and the exit code follows it unless it's 3 | Finding every other error: input that ends inside a segment, a bad or misplaced UNA, references, headers, missing or unreadable positions and weights, duplicates and wrong lengths. Every warning. That a sound message gets no error |
 | A valid plan's positions all have seven digits | If any LOC+147 gives anything else, the verdict is INVALID | The error's wording |
 | A container is drawn where it's stowed | Which containers are in each space | All of the drawing |
-| With either option, a unit over a gap or a twenty-footer on a longer unit never passes | The verdict is INVALID just when a plan has one of those, breakbulk over a gap aside, or it was already | The findings' number, wording and order, and whom they name. The warning for a step in the hull |
+| With either option, a unit over a gap or a twenty-footer on a longer unit never passes | The verdict is INVALID just when a plan has one of those, breakbulk over a gap aside, or it was already | Reading the options. The findings' number, wording and order, and whom they name. The warning for a step in the hull |
 | Nothing left in place is above a lifted unit, and no restow is needless or listed twice | At each call, a unit is found to be a restow, once, just when it's going further and is above one that comes off there or is a restow | Reading the ports, and dropping their spaces and case. Telling a flat rack or breakbulk by its fields. Putting the units in the list's order, and printing the paragraph |
 | Every unit is counted once | Each count is of just the units whose port is first called at there, or never, and the counts add up to all of the units | The same |
 | The options never remove a finding, or change a diagram or the list | With any options, the report has every finding, diagram and list that it has without them | Their order, and that nothing else in the report changes |
