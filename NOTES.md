@@ -1,7 +1,10 @@
 # Notes
 
 ## Open questions
-None.
+- May `--max-findings` leave out a clash? Its ticket prints just N findings, but SPEC.md and rules 1
+  and 2 have every clash name its containers, and the ticket doesn't set them aside. So for now a
+  clash is printed even beyond N, and a flood of clashes stays long. SPEC.md itself only asks that
+  for a forty-footer and a twenty-footer, so the owner could let the others go by easing rule 2.
 
 ## Rules that must always hold
 1. A container of 30 ft or more that shares a row and tier with a twenty-footer in either adjoining
@@ -18,6 +21,8 @@ None.
 9. With a rotation, every listed unit is counted exactly once, as off at one call or as staying
    aboard.
 10. `--stacks` and `--rotation` never remove a finding, or change a diagram or the list.
+11. Every finding is either printed once or counted as not shown, and never both.
+12. `--max-findings` never changes the verdict's line or the exit code.
 
 ## Other rules
 - Line breaks are ignored everywhere, even after a release character or inside UNA, unless UNA makes
@@ -60,3 +65,7 @@ None.
 - A port in the rotation is empty if it's blank, so `--rotation ""` and `--rotation "GBFXT, "` exit 2.
   Ports lose only the plain space, and every letter is made a capital, not just a to z.
 - Every message starts from the rotation's first call, whatever its heading says.
+- A clash is an error like any other when `--max-findings` chooses its N. One that isn't chosen is
+  printed as well, in its usual place, and isn't counted as not shown.
+- An error from `--stacks` or `--rotation` may take another finding's place among the N. That one is
+  then counted as not shown, so it isn't removed.
