@@ -6,7 +6,7 @@ part proofs/findings
 pub type Severity = error | warning
 
 // `segment` counts from 1. It's none for a finding about the input as a whole.
-pub data Finding { severity: Severity, segment: Int?, message: Text }
+pub data Finding { severity: Severity, segment: Int?, message: Text, is_clash: Bool = false }
 
 pub data Findings { all: List<Finding> = [] }
 
@@ -31,7 +31,31 @@ pub fn Findings.lines(self) -> List<Text> {
     any line in result { shows(line, finding) }
   }
 
-  @all.sorted_by(finding => finding.segment else Int.max_value()).map(finding => finding.line())
+  @in_order().map(finding => finding.line())
+}
+
+fn Findings.in_order(self) -> List<Finding> {
+  @all.sorted_by(finding => finding.segment else Int.max_value())
+}
+
+pub data Choice { shown: Findings = Findings {}, hidden: Findings = Findings {} }
+
+// Shows the first `limit` errors, and makes up that number with the first warnings. A clash is
+// shown even beyond the limit, since it always has to name its containers.
+pub fn Findings.choose(self, limit: Size) -> Choice {
+  var choice = Choice {}, error_room: Int = limit, warning_room = limit - @count(:error)
+  for finding in @in_order() {
+    edit room = if finding.severity == :error { error_room } else { warning_room }
+    if room > 0 or finding.is_clash {
+      choice.shown.all.push(finding)
+    } else {
+      choice.hidden.all.push(finding)
+    }
+
+    room -= 1
+  }
+
+  choice
 }
 
 pub spec fn is_printable(text: [u8]) -> Bool {

@@ -217,6 +217,7 @@ fn clash_error(containers: [Container], space: Cell, claimants: [Size]) -> Findi
     severity: :error,
     segment: intruder.segment,
     message: "clash in {space.code()}: {descriptions.join(" and ")}",
+    is_clash: true,
   }
 }
 
