@@ -1,4 +1,4 @@
-// bayplan [--stacks] [--rotation PORTS] [FILE]
+// bayplan [--stacks] [--rotation PORTS] [--max-findings N] [FILE]
 import cli
 import io
 import ./report
@@ -10,9 +10,15 @@ data Options {
   file: cli.FileOrDash?,  // the message; standard input if it's - or left out
   stacks: Bool,           // check what each unit stands on
   rotation: Text?,        // check that too, and list the restows at each port, as in GBFXT,SGSIN
+  // print N findings, errors first, and count the rest, but print every clash
+  max_findings: MaxFindings?,
 }
 
-Options is cli.Cli { file as "FILE", rotation as "--rotation PORTS" }
+Options is cli.Cli {
+  file as "FILE", rotation as "--rotation PORTS", max_findings as "--max-findings N"
+}
+
+type MaxFindings = Int where 0 <= it <= 1_000_000
 
 fn main() -> u8 {
   claim after io.Reader.read_all(_) returned bytes { report.build(bytes, _) called }
@@ -31,7 +37,7 @@ fn main() -> u8 {
   }
 
   options = cli.read<Options>("bayplan") catch e { return cli.report(e) }
-  var extras = report.Extras { stacks: options.stacks }
+  var extras = report.Extras { stacks: options.stacks, max_findings: options.max_findings }
   if options.rotation is some(ports) {
     extras.rotation = Rotation.parse(ports)
       else return cli.report(cli.invalid("bayplan", "--rotation has an empty port"))

@@ -398,3 +398,207 @@ test "units in a clash aren't above each other, and a rotation checks the stacks
       == CommandResult { exit_code: 1, stdout }
   })
 }
+
+// Each group is a twenty-footer's position, its weight in KGM and its number.
+fn weighed_message(groups: [(Str, Str, Str)]) -> Text {
+  var text = "UNB+UNOA:2+A+B+270106:0800+9'UNH+1+BAPLIE:D:95B:UN:SMDG22'BGM++1+9'"
+  text += "TDT+20+7E+++EXL:172:20+++PXYZ:103:ZZZ:ORION'LOC+5+NLRTM'LOC+61+GBFXT'"
+  for (position, weight, number) in groups {
+    text += "LOC+147+{position}::5'MEA+WT++KGM:{weight}'LOC+9+NLRTM'LOC+11+GBFXT'"
+    text += "EQD+CN+{number}+22G1'"
+  }
+
+  "{text}UNT+{groups.size * 5 + 6}+1'UNZ+1+9'".replace("'", "'\n")
+}
+
+test "--max-findings counts the warnings that it leaves out, if there are any" with scenarios {
+  input = weighed_message([
+    ("0010182", "24", "TSTU0000014"),
+    ("0010282", "18", "TSTU0000020"),
+    ("0010382", "21", "TSTU0000035"),
+    ("0010482", "9", "TSTU0000040"),
+  ])
+  plan = """
+    Message 1: vessel ORION, voyage 7E, from NLRTM to GBFXT
+
+    Bays are seen from astern, with port on the left. Cells show tonnes.
+    [12] 20 ft   <12> 30 ft or more, in both its bays   ?12? length in doubt   XXXX clash
+
+    Bay 001
+          04   02   01   03
+      82 [ 0] [ 0] [ 0] [ 0]
+    deck ===================
+
+    Position  Container    Type  Length  kg  From   To     Note
+    0010182   TSTU0000014  22G1   20 ft  24  NLRTM  GBFXT
+    0010282   TSTU0000020  22G1   20 ft  18  NLRTM  GBFXT
+    0010382   TSTU0000035  22G1   20 ft  21  NLRTM  GBFXT
+    0010482   TSTU0000040  22G1   20 ft   9  NLRTM  GBFXT
+
+    4 units listed, 0 not placed. Known weights total 72 kg.
+    Segments not read: BGM (1)
+
+
+    """
+  with_tool(() => {
+    expect run_command("--max-findings 2", input: input) == CommandResult {
+      exit_code: 0,
+      stdout: plan + """
+        warning: segment 11: TSTU0000014 weighs 24 kg, which is unlikely for a container
+        warning: segment 16: TSTU0000020 weighs 18 kg, which is unlikely for a container
+        Not shown: 0 errors, 2 warnings
+        VALID: 0 errors, 4 warnings
+
+        """,
+    }
+
+    expect run_command("--max-findings 4", input: input) == CommandResult {
+      exit_code: 0,
+      stdout: plan + """
+        warning: segment 11: TSTU0000014 weighs 24 kg, which is unlikely for a container
+        warning: segment 16: TSTU0000020 weighs 18 kg, which is unlikely for a container
+        warning: segment 21: TSTU0000035 weighs 21 kg, which is unlikely for a container
+        warning: segment 26: TSTU0000040 weighs 9 kg, which is unlikely for a container
+        VALID: 0 errors, 4 warnings
+
+        """,
+    }
+  })
+}
+
+test "--max-findings chooses errors first, and prints its choice in the usual order"
+    with scenarios {
+  input = weighed_message([
+    ("0010182", "24", "TSTU0000014"),
+    ("010282", "12000", "TSTU0000020"),
+    ("0010382", "21", "TSTU0000035"),
+    ("AFT", "12000", "TSTU0000040"),
+    ("0010482", "12000", "TSTU0000014"),
+  ])
+  plan = """
+    Message 1: vessel ORION, voyage 7E, from NLRTM to GBFXT
+
+    Bays are seen from astern, with port on the left. Cells show tonnes.
+    [12] 20 ft   <12> 30 ft or more, in both its bays   ?12? length in doubt   XXXX clash
+
+    Bay 001
+          04   02   01   03
+      82 [12] [12] [ 0] [ 0]
+    deck ===================
+
+    Position  Container    Type  Length      kg  From   To     Note
+    0010182   TSTU0000014  22G1   20 ft      24  NLRTM  GBFXT
+    0010282   TSTU0000020  22G1   20 ft  12,000  NLRTM  GBFXT
+    0010382   TSTU0000035  22G1   20 ft      21  NLRTM  GBFXT
+    0010482   TSTU0000014  22G1   20 ft  12,000  NLRTM  GBFXT
+    AFT       TSTU0000040  22G1   20 ft  12,000  NLRTM  GBFXT  NOT PLACED
+
+    5 units listed, 1 not placed. Known weights total 36,045 kg.
+    Segments not read: BGM (1)
+
+
+    """
+  with_tool(() => {
+    expect run_command("--max-findings 2", input: input) == CommandResult {
+      exit_code: 1,
+      stdout: plan + """
+        error: segment 12: position "010282" has only six digits, and is read as 0010282
+        error: segment 22: position "AFT" isn't a bay, row and tier (BBBRRTT)
+        Not shown: 1 error, 2 warnings
+        INVALID: 3 errors, 2 warnings
+
+        """,
+    }
+
+    expect run_command("--max-findings 4", input: input) == CommandResult {
+      exit_code: 1,
+      stdout: plan + """
+        warning: segment 11: TSTU0000014 weighs 24 kg, which is unlikely for a container
+        error: segment 12: position "010282" has only six digits, and is read as 0010282
+        error: segment 22: position "AFT" isn't a bay, row and tier (BBBRRTT)
+        error: segment 31: TSTU0000014 is already in the plan, at segment 11
+        Not shown: 0 errors, 1 warning
+        INVALID: 3 errors, 2 warnings
+
+        """,
+    }
+
+    expect run_command("--max-findings 0", input: input) == CommandResult {
+      exit_code: 1,
+      stdout: plan + """
+        Not shown: 3 errors, 2 warnings
+        INVALID: 3 errors, 2 warnings
+
+        """,
+    }
+  })
+}
+
+test "--max-findings covers the stack findings too, and leaves the calls alone" with scenarios {
+  input = weighed_message([
+    ("010182", "12000", "TSTU0000014"),
+    ("0010186", "12000", "TSTU0000020"),
+    ("0010190", "12000", "TSTU0000035"),
+  ])
+  plan = """
+    Message 1: vessel ORION, voyage 7E, from NLRTM to GBFXT
+
+    Bays are seen from astern, with port on the left. Cells show tonnes.
+    [12] 20 ft   <12> 30 ft or more, in both its bays   ?12? length in doubt   XXXX clash
+
+    Bay 001
+          02   01
+      90   .  [12]
+      88   .    .
+      86   .  [12]
+      84   .    .
+      82   .  [12]
+    deck =========
+
+    Position  Container    Type  Length      kg  From   To     Note
+    0010182   TSTU0000014  22G1   20 ft  12,000  NLRTM  GBFXT
+    0010186   TSTU0000020  22G1   20 ft  12,000  NLRTM  GBFXT
+    0010190   TSTU0000035  22G1   20 ft  12,000  NLRTM  GBFXT
+
+    3 units listed, 0 not placed. Known weights total 36,000 kg.
+    Segments not read: BGM (1)
+
+    GBFXT: 3 units off, 0 restows
+    Staying aboard: 0 units
+
+
+    """
+  with_tool(() => {
+    expect run_command("--rotation GBFXT --max-findings 2", input: input) == CommandResult {
+      exit_code: 1,
+      stdout: plan + """
+        error: segment 7: position "010182" has only six digits, and is read as 0010182
+        error: segment 16: TSTU0000020 at 0010186 has nothing under it in bay 001
+        Not shown: 1 error, 0 warnings
+        INVALID: 3 errors, 0 warnings
+
+        """,
+    }
+  })
+}
+
+test "no --max-findings keeps a clash from naming its containers" with scenarios {
+  with_tool(() => {
+    for limit in [0, 1, 1_000_000] {
+      expect run_command("--max-findings {limit} clash.edi")
+        == CommandResult { exit_code: 1, stdout: clash_report }
+    }
+  })
+}
+
+test "--max-findings exits with 2 unless it's a whole number up to a million" with scenarios {
+  with_tool(() => {
+    for limit in [
+      "ten", "-1", "1000001", "99999999999999999999", "1.5", "1,000", "0x10", "''", "",
+    ] {
+      refused = run_command("--max-findings {limit}", input: valid)
+      expect refused.exit_code == 2 and refused.stdout == ""
+      expect refused.stderr.contains("max-findings")
+    }
+  })
+}

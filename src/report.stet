@@ -17,8 +17,9 @@ part proofs/report
 
 const max_aligned_size = 60  // In bytes. No listed field of a sound message comes near it.
 
-// What's only done if it's asked for, since a plan of one carrier's cargo has gaps.
-pub data Extras { stacks: Bool = false, rotation: Rotation? = none }
+// What's only done if it's asked for. That includes the stacks, since a plan of one carrier's cargo
+// has gaps.
+pub data Extras { stacks: Bool = false, rotation: Rotation? = none, max_findings: Size? = none }
 
 fn Extras.checks_stacks(self) -> Bool { @stacks or @rotation is not none }
 
@@ -91,14 +92,21 @@ pub fn build(input: [u8], extras: Extras = Extras {}) -> Report {
   spec found = validate_with(input, extras).findings
   claim result.is_valid == not found.has_error()
   claim if result.is_valid { baplie.has_whole_positions(validate(input).segments) }
-  claim every finding in found.all { prints(result.text, finding) }
+  claim every finding in found.all {
+    if extras.max_findings is none or finding.is_clash { prints(result.text, finding) }
+  }
+
   claim result.text.ends_with(verdict(found) + "\n")
   claim every plan in validate(input).plans {
     plan.containers.is_empty() or result.text.contains(listing(plan.containers))
   }
 
-  // Whatever the extras, it has every finding and diagram that it has without them.
-  claim every finding in validate(input).findings.all { prints(result.text, finding) }
+  // Whatever the extras, it has every diagram and clash that it has without them. Only a limit can
+  // keep another finding from being printed.
+  claim every finding in validate(input).findings.all {
+    if extras.max_findings is none or finding.is_clash { prints(result.text, finding) }
+  }
+
   claim if validate(input).findings.has_error() { not result.is_valid }
   claim every plan in validate(input).plans, drawing in diagrams.draw(plan.containers) {
     result.text.contains(drawing)
@@ -123,7 +131,7 @@ pub fn build(input: [u8], extras: Extras = Extras {}) -> Report {
   }
 
   // The findings come last, so that they're still on the screen after a long plan.
-  paragraphs.push(closing(validated.findings))
+  paragraphs.push(closing(validated.findings, extras.max_findings))
   proof joined_contains_each(paragraphs, "\n\n")
   Report { text: paragraphs.join("\n\n") + "\n", is_valid: validated.findings.count(:error) == 0 }
 }
@@ -185,22 +193,40 @@ spec fn quotes(line: Text, number: Str) -> Bool {
   number.is_blank() or not is_printable(number) or line.contains(number)
 }
 
-fn closing(findings: Findings) -> Text {
-  claim every finding in findings.all { prints(result, finding) }
+fn closing(findings: Findings, max_findings: Size?) -> Text {
+  claim every finding in findings.all {
+    if max_findings is none or finding.is_clash { prints(result, finding) }
+  }
+
   claim result.ends_with(verdict(findings))
 
-  var lines = findings.lines()
+  var lines = if max_findings is some(limit) {
+    shortened(findings, limit)
+  } else {
+    findings.lines()
+  }
+
   lines.push(verdict(findings))
   proof joined_contains_each(lines, "\n")
   lines.join("\n")
 }
 
+fn shortened(findings: Findings, limit: Size) -> List<Text> {
+  choice = findings.choose(limit)
+  var lines = choice.shown.lines()
+  if not choice.hidden.all.is_empty() { lines.push("Not shown: {tally(choice.hidden)}") }
+  lines
+}
+
 fn verdict(findings: Findings) -> Text {
   claim result.starts_with(if findings.has_error() { "INVALID: " } else { "VALID: " })
 
-  (errors, warnings) = (findings.count(:error), findings.count(:warning))
-  word = if errors == 0 { "VALID" } else { "INVALID" }
-  "{word}: {errors.with_noun("error")}, {warnings.with_noun("warning")}"
+  word = if findings.count(:error) == 0 { "VALID" } else { "INVALID" }
+  "{word}: {tally(findings)}"
+}
+
+fn tally(findings: Findings) -> Text {
+  "{findings.count(:error).with_noun("error")}, {findings.count(:warning).with_noun("warning")}"
 }
 
 fn title(heading: Heading) -> Text {
