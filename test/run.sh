@@ -35,6 +35,7 @@ fi
 
 expect_exit 0 "$PROGRAM" --help
 expect_text out usage
+expect_text out '--max-findings N'
 
 # Writes a message with $1 twenty-footers, which take $2 different cells in turn.
 message() {
@@ -83,6 +84,18 @@ message 100000 2 | sed -e "s/0010002::5'/0020002::5'LOC+11+GBFXT'/" -e 's/001010
 expect_exit 1 "$PROGRAM" --rotation GBFXT piled.edi
 expect_text out 'GBFXT: 50,000 units off, 50,000 restows'
 [ "$(grep -c 'stands on TSTU0000000 at 0020002$' out)" = 50000 ]
+
+# Every weight is sent in tonnes, and the one error comes last.
+sed -e 's/KGM:1000/KGM:24/' -e 's/^UNT+300002/UNT+1/' large.edi > tonnes.edi
+expect_exit 1 "$PROGRAM" tonnes.edi
+mv out whole
+expect_exit 1 "$PROGRAM" --max-findings 1000000 tonnes.edi
+cmp whole out
+expect_exit 1 "$PROGRAM" --max-findings 20 tonnes.edi
+[ "$(grep -c '^error: ' out)" = 1 ]
+[ "$(grep -c '^warning: ' out)" = 19 ]
+[ "$(tail -n 2 out | head -n 1)" = "Not shown: 0 errors, 189,981 warnings" ]
+[ "$(tail -n 1 out)" = "$(tail -n 1 whole)" ]
 
 # Looking for a wrapped UNA mustn't search a run of line breaks again from each of them.
 { cat empty.edi; head -c 5000000 /dev/zero | tr '\0' '\n'; cat empty.edi; } > spaced.edi
