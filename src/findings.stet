@@ -43,8 +43,38 @@ pub data Choice { shown: Findings = Findings {}, hidden: Findings = Findings {} 
 // Shows the first `limit` errors, and makes up that number with the first warnings. A clash is
 // shown even beyond the limit, since it always has to name its containers.
 pub fn Findings.choose(self, limit: Size) -> Choice {
+  // Each finding is shown once or hidden, and never both.
+  claim is_permutation(result.shown.all + result.hidden.all, @all)
+  claim every finding in @all {
+    if finding.is_clash { result.shown.all.has(finding) }
+  }
+
+  // Only clashes go beyond the limit, and no warning takes an error's place.
+  claim result.shown.all.size >= min(limit, @all.size)
+  claim result.shown.all.count(finding => not finding.is_clash) <= limit
+  claim if result.hidden.has_error() {
+    every finding in result.shown.all { finding.severity == :error or finding.is_clash }
+  }
+
+  ordered = @in_order()
   var choice = Choice {}, error_room: Int = limit, warning_room = limit - @count(:error)
-  for finding in @in_order() {
+  for at, finding in ordered {
+    spec errors = ordered[..at].count(done => done.severity == :error)
+    spec chosen = min(errors, limit) + min(at - errors, max(limit - @count(:error), 0))
+
+    invariant error_room == limit - errors
+      and warning_room == limit - @count(:error) - (at - errors)
+    invariant every one: Finding {
+      choice.shown.all.count_of(one) + choice.hidden.all.count_of(one)
+        == ordered[..at].count_of(one)
+    }
+
+    invariant choice.shown.all.count(one => not one.is_clash) <= chosen <= choice.shown.all.size
+    invariant if choice.hidden.has_error() { errors > limit }
+    invariant every one in choice.shown.all {
+      one.severity == :error or one.is_clash or @count(:error) < limit
+    }
+
     edit room = if finding.severity == :error { error_room } else { warning_room }
     if room > 0 or finding.is_clash {
       choice.shown.all.push(finding)

@@ -175,7 +175,10 @@ pub spec fn names(text: [u8], container: Container) -> Bool {
 }
 
 pub spec fn is_clash_error(finding: Finding, a: Container, b: Container) -> Bool {
-  finding.severity == :error and names(finding.message, a) and names(finding.message, b)
+  finding.severity == :error
+    and finding.is_clash
+    and names(finding.message, a)
+    and names(finding.message, b)
 }
 
 // Any two containers that collide are named together in an error.
@@ -208,7 +211,7 @@ pub fn report_clashes(containers: [Container], edit findings: Findings) {
 }
 
 fn clash_error(containers: [Container], space: Cell, claimants: [Size]) -> Finding {
-  claim result.severity == :error
+  claim result.severity == :error and result.is_clash
   claim every index in claimants { names(result.message, containers[index]) }
 
   descriptions = claimants.map(index => describe(containers[index]))

@@ -97,6 +97,7 @@ pub fn build(input: [u8], extras: Extras = Extras {}) -> Report {
   }
 
   claim result.text.ends_with(verdict(found) + "\n")
+  claim result.text.ends_with(closing(found, extras.max_findings) + "\n")
   claim every plan in validate(input).plans {
     plan.containers.is_empty() or result.text.contains(listing(plan.containers))
   }
@@ -134,6 +135,20 @@ pub fn build(input: [u8], extras: Extras = Extras {}) -> Report {
   paragraphs.push(closing(validated.findings, extras.max_findings))
   proof joined_contains_each(paragraphs, "\n\n")
   Report { text: paragraphs.join("\n\n") + "\n", is_valid: validated.findings.count(:error) == 0 }
+}
+
+pub proof fn limit_keeps_the_verdict(input: [u8], extras: Extras, limit: Size) {
+  spec unlimited = Extras { ..extras, max_findings: none }
+  spec limited = Extras { ..extras, max_findings: limit }
+
+  claim if build(input, unlimited) returns whole {
+    if build(input, limited) returns short {
+      last_line = verdict(validate_with(input, unlimited).findings) + "\n"
+      short.is_valid == whole.is_valid
+        and short.text.ends_with(last_line)
+        and whole.text.ends_with(last_line)
+    }
+  }
 }
 
 // The specification's rule, from the segments that were sent to the text that's printed.
@@ -199,6 +214,9 @@ fn closing(findings: Findings, max_findings: Size?) -> Text {
   }
 
   claim result.ends_with(verdict(findings))
+  claim if max_findings is some(limit) {
+    result == (shortened(findings, limit) + [verdict(findings)]).join("\n")
+  }
 
   var lines = if max_findings is some(limit) {
     shortened(findings, limit)
@@ -212,6 +230,12 @@ fn closing(findings: Findings, max_findings: Size?) -> Text {
 }
 
 fn shortened(findings: Findings, limit: Size) -> List<Text> {
+  // There's a line for each finding that's shown, and then one that counts any others.
+  spec shown = findings.choose(limit).shown
+  spec hidden = findings.choose(limit).hidden
+  claim result
+    == shown.lines() + if hidden.all.is_empty() { [] } else { ["Not shown: " + tally(hidden)] }
+
   choice = findings.choose(limit)
   var lines = choice.shown.lines()
   if not choice.hidden.all.is_empty() { lines.push("Not shown: {tally(choice.hidden)}") }

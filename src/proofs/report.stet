@@ -35,6 +35,7 @@ proof fn clash_is_an_error(
 
   claim any finding in validated.findings.all {
     finding.severity == :error
+      and finding.is_clash
       and quotes(finding.message, segments[long].field(2))
       and quotes(finding.message, segments[twenty].field(2))
   }
