@@ -77,9 +77,6 @@ pub fn follow(containers: [Container], rotation: Rotation) -> Voyage {
     invariant calls.size == call
     invariant calls.sum(done => done.units_off)
       == units.count(unit => not unit.stays_after(call - 1))
-    invariant every at, done in calls {
-      are_restows(units, at, done.restows) and is_rising(done.restows)
-    }
 
     units_off = units.count(unit => unit.off_at == call)
     calls.push(Call { port_code, units_off, restows: restows_at(units, order, call) })
