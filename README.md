@@ -7,6 +7,7 @@ containers that claim the same space. It can also check the stacks, and list eac
     tmp/main examples/clash.edi
     tmp/main < examples/valid.edi
     tmp/main --rotation GBFXT,SGSIN examples/valid.edi
+    tmp/main --max-findings 20 examples/clash.edi
 
 The first example prints [examples/clash.txt](examples/clash.txt), which includes:
 
@@ -40,6 +41,18 @@ One whose EQD is lost in a damaged segment can't be listed at all, and only the 
 
 It exits with 0 if there are no errors (warnings are allowed), 1 if there are, 2 for a bad command
 line or an unreadable file, and 3 if the output couldn't be written.
+
+## A flood of findings
+
+`--max-findings N` prints N of the findings and counts the rest. N is a whole number from 0 to
+1000000, and is for the whole input. The first errors are chosen, and the first warnings make up the
+number. They're printed in the usual order, and if any are left out, a line counts them:
+
+    Not shown: 1 error, 11,562 warnings
+    INVALID: 21 errors, 11,562 warnings
+
+**A clash is always printed, even if that makes more than N,** since it has to name its containers.
+All that comes before the findings is unchanged, and so are the verdict and the exit code.
 
 ## Stacks and restows
 
@@ -114,21 +127,23 @@ messages.
 |-|-|-|
 | An escaped delimiter never splits a field | Whole segments read back with exactly the fields that were sent, in UTF-8 or Latin-1. That holds for any number of interchanges, each with its own UNA or none, with blanks between segments, a byte-order mark first and line breaks anywhere | A bad UNA, or one with no release character or with a blank or line break as a delimiter. A last segment that's cut short. A release character before one that doesn't need it. There, it's only proved that a released byte which reaches the splitter joins its field |
 | A container is read as it was sent | Each EQD or EQA becomes exactly one container, in its own message's plan, with its number, its kind (in capitals, or CN if it's blank), its size-type and the latest position. Only an EQA is attached | Weights, ports and the heading |
-| A container of 30 ft or more beside a twenty-footer is always reported, naming both | If one message has such a pair of EQDs, one error line names both, and the verdict is INVALID. That includes a long container in an odd bay, with the twenty-footer in the next odd bay. It holds whatever else is in the space | The rest of the line's wording. How a number is shown if it isn't printable ASCII |
-| Breakbulk on one flat rack is the only way to share a space | Any two units in any other space get an error that names both | Telling a flat rack or breakbulk by its kind and size-type |
+| A container of 30 ft or more beside a twenty-footer is always reported, naming both | If one message has such a pair of EQDs, one error line names both, and the verdict is INVALID. That includes a long container in an odd bay, with the twenty-footer in the next odd bay. It holds whatever else is in the space, and with any `--max-findings` | The rest of the line's wording. How a number is shown if it isn't printable ASCII |
+| Breakbulk on one flat rack is the only way to share a space | Any two units in any other space get an error that names both, which `--max-findings` never leaves out | Telling a flat rack or breakbulk by its kind and size-type |
 | There are no false clashes | Checking a plan adds one error for each space that's claimed more than once and isn't breakbulk on one flat rack, and no other | That its wording names nobody else, and that no other step reports a clash |
 | No container drops out | Making rows from containers gives each exactly one, with its name. Each plan's list is in the report | The step between those, which asks for the rows and lays them out as a table. The other columns |
-| A message that's cut short or has an error never passes | It's an error unless the last segment is UNZ, and each UNH has a UNT with the right count. Every finding is printed. The verdict is VALID just when none is an error, and the exit code follows it unless it's 3 | Finding every other error: input that ends inside a segment, a bad or misplaced UNA, references, headers, missing or unreadable positions and weights, duplicates and wrong lengths. Every warning. That a sound message gets no error |
+| A message that's cut short or has an error never passes | It's an error unless the last segment is UNZ, and each UNH has a UNT with the right count. Without `--max-findings`, every finding is printed. The verdict is VALID just when none is an error, and the exit code follows it unless it's 3 | Finding every other error: input that ends inside a segment, a bad or misplaced UNA, references, headers, missing or unreadable positions and weights, duplicates and wrong lengths. Every warning. That a sound message gets no error |
 | A valid plan's positions all have seven digits | If any LOC+147 gives anything else, the verdict is INVALID | The error's wording |
 | A container is drawn where it's stowed | Which containers are in each space | All of the drawing |
 | With either option, a unit over a gap or a twenty-footer on a longer unit never passes | The verdict is INVALID just when a plan has one of those, breakbulk over a gap aside, or it was already | Reading the options. The findings' number, wording and order, and whom they name. The warning for a step in the hull |
 | Nothing left in place is above a lifted unit, and no restow is needless or listed twice | At each call, a unit is found to be a restow, once, just when it's going further and is above one that comes off there or is a restow | Reading the ports, and dropping their spaces and case. Telling a flat rack or breakbulk by its fields. Putting the units in the list's order, and printing the paragraph |
 | Every unit is counted once | Each count is of just the units whose port is first called at there, or never, and the counts add up to all of the units | The same |
-| The options never remove a finding, or change a diagram or the list | With any options, the report has every finding, diagram and list that it has without them | Their order, and that nothing else in the report changes |
+| `--stacks` and `--rotation` never remove a finding, or change a diagram or the list | With any options, the report has every diagram, list and clash that it has without them. It has every other finding too, unless `--max-findings` is given | Their order, and that nothing else in the report changes |
+| Every finding is printed once or counted as not shown | Each is either shown or hidden, and never both. The report ends with a line for each that's shown, a line for the hidden if there are any, and the verdict. At least N are shown if there are that many, and at most N that aren't clashes. No warning is shown while an error is hidden | Reading N. Just which are chosen, and their order. Counting and wording the two numbers in `Not shown` |
+| `--max-findings` never changes the verdict or the exit code | The verdict is the same with any N as with none, and ends the report. The exit code follows it unless it's 3 | That the rest of what comes before the findings is unchanged |
 
 The printed list, diagrams, clashes, errors and verdict are compared with a plain model. It generates
 up to three messages, with every length, several kinds, wrong bays, shared positions, loaded flat
-racks, and attached and unplaced equipment. The stack findings and the restows each have a plain model
-too. The built program is run on 100,000 containers.
+racks, and attached and unplaced equipment. The stack findings, the restows and `--max-findings` each
+have a plain model too. The built program is run on 100,000 containers.
 
 `stet prove --list-claims` prints the claims themselves. Their longer proofs are in src/proofs/.
