@@ -123,23 +123,34 @@ There are two limits:
 The proofs cover any run that finishes. That no input causes a crash is only tested, on damaged
 messages.
 
-| Rule | What's proved | Where the proof stops, and tests take over |
+In these rules, "30 ft or more" means a size-type that begins with 3, 4, 9, L, M, N or P. **Any other
+long container, such as a 43-ft `H2G1`, gets a warning and isn't treated as long.** A unit claims a
+space only if its position can be read and it isn't attached.
+
+Several rules rely on these jobs, which are only tested:
+
+- Reading the options and the rotation's ports, and turning on just what was asked for.
+- Telling a flat rack or breakbulk by its kind and size-type.
+- Each finding's wording and segment number, and how text that isn't printable ASCII is shown.
+- The numbers in the verdict and in `Not shown`.
+
+| Rule | What's proved | What else is only tested |
 |-|-|-|
-| An escaped delimiter never splits a field | Whole segments read back with exactly the fields that were sent, in UTF-8 or Latin-1. That holds for any number of interchanges, each with its own UNA or none, with blanks between segments, a byte-order mark first and line breaks anywhere | A bad UNA, or one with no release character or with a blank or line break as a delimiter. A last segment that's cut short. A release character before one that doesn't need it. There, it's only proved that a released byte which reaches the splitter joins its field |
-| A container is read as it was sent | Each EQD or EQA becomes exactly one container, in its own message's plan, with its number, its kind (in capitals, or CN if it's blank), its size-type and the latest position. Only an EQA is attached | Weights, ports and the heading |
-| A container of 30 ft or more beside a twenty-footer is always reported, naming both | If one message has such a pair of EQDs, one error line names both, and the verdict is INVALID. That includes a long container in an odd bay, with the twenty-footer in the next odd bay. It holds whatever else is in the space, and with any `--max-findings` | The rest of the line's wording. How a number is shown if it isn't printable ASCII |
-| Breakbulk on one flat rack is the only way to share a space | Any two units in any other space get an error that names both, which `--max-findings` never leaves out | Telling a flat rack or breakbulk by its kind and size-type |
-| There are no false clashes | Checking a plan adds one error for each space that's claimed more than once and isn't breakbulk on one flat rack, and no other | That its wording names nobody else, and that no other step reports a clash |
-| No container drops out | Making rows from containers gives each exactly one, with its name. Each plan's list is in the report | The step between those, which asks for the rows and lays them out as a table. The other columns |
-| A message that's cut short or has an error never passes | It's an error unless the last segment is UNZ, and each UNH has a UNT with the right count. Without `--max-findings`, every finding is printed. The verdict is VALID just when none is an error, and the exit code follows it unless it's 3 | Finding every other error: input that ends inside a segment, a bad or misplaced UNA, references, headers, missing or unreadable positions and weights, duplicates and wrong lengths. Every warning. That a sound message gets no error |
-| A valid plan's positions all have seven digits | If any LOC+147 gives anything else, the verdict is INVALID | The error's wording |
+| An escaped delimiter never splits a field | Whole segments read back with exactly the fields that were sent, in UTF-8 or Latin-1. That holds for any number of interchanges, each with its own UNA or none, with blanks between segments, a byte-order mark first and line breaks anywhere | Input with a bad UNA, or one that has no release character or makes a blank or line break a delimiter. Input whose last segment is cut short, or that escapes a character needlessly |
+| A container is read as it was sent | Each EQD or EQA becomes exactly one container in its own message's plan, with its number, kind, size-type and the latest position. Only an EQA is attached | Weights, ports and the heading |
+| A container of 30 ft or more beside a twenty-footer is always reported, naming both | If one message has such a pair, one error line names both, and the verdict is INVALID. That includes a long container in an odd bay, with the twenty-footer in the next odd bay. It holds whatever else is in the space, and with any `--max-findings` | |
+| Breakbulk on one flat rack is the only way to share a space | Any two units that share a space in another way get an error that names both, with any `--max-findings` | |
+| There are no false clashes | The check for clashes gives one error for each space that's shared in another way, and no others | That the error names no other unit, and that no other check reports a clash |
+| No container drops out | Exactly one row is made for each container, with its name. Each plan's list is printed | That those rows all reach the list. The other columns |
+| A message that's cut short or has an error never passes | It's an error unless the last segment is UNZ, and each UNH has a UNT with the right count. The verdict is VALID just when no error was found. The exit code is 0 for VALID and 1 for INVALID, or else 3 | Finding the errors that no rule here names: input that ends inside a segment, a bad or misplaced UNA, references, headers, missing positions, missing or unreadable weights, duplicates and wrong lengths. Every warning. That a sound message gets no error. That 3 is only for a failed write |
+| A valid plan's positions all have seven digits | If any LOC+147 gives anything else, the verdict is INVALID | |
 | A container is drawn where it's stowed | Which containers are in each space | All of the drawing |
-| With either option, a unit over a gap or a twenty-footer on a longer unit never passes | The verdict is INVALID just when a plan has one of those, breakbulk over a gap aside, or it was already | Reading the options. The findings' number, wording and order, and whom they name. The warning for a step in the hull |
-| Nothing left in place is above a lifted unit, and no restow is needless or listed twice | At each call, a unit is found to be a restow, once, just when it's going further and is above one that comes off there or is a restow | Reading the ports, and dropping their spaces and case. Telling a flat rack or breakbulk by its fields. Putting the units in the list's order, and printing the paragraph |
-| Every unit is counted once | Each count is of just the units whose port is first called at there, or never, and the counts add up to all of the units | The same |
+| With `--stacks` or `--rotation`, a unit over a gap or a twenty-footer on a longer unit never passes | Either one makes the verdict INVALID, and nothing else in the stack check does. A gap needs something lower in the same stack, so a whole stack that floats passes. Breakbulk may be over a gap | How many findings there are, their order, and which units they name. The warning for a step in the hull |
+| Nothing left in place is above a lifted unit, and no restow is needless or listed twice | At each call, the restows are just the units that are going further and are above one that's lifted. Each is found once | Ordering and printing the restows |
+| Every unit is counted once | Each unit is counted at the first call at its port, or else as staying aboard. The counts add up to all of the units | Printing the counts |
 | `--stacks` and `--rotation` never remove a finding, or change a diagram or the list | With any options, the report has every diagram, list and clash that it has without them. It has every other finding too, unless `--max-findings` is given | Their order, and that nothing else in the report changes |
-| Every finding is printed once or counted as not shown | Each is either shown or hidden, and never both. The report ends with a line for each that's shown, a line for the hidden if there are any, and the verdict. At least N are shown if there are that many, and at most N that aren't clashes. No warning is shown while an error is hidden | Reading N. Just which are chosen, and their order. Counting and wording the two numbers in `Not shown` |
-| `--max-findings` never changes the verdict or the exit code | The verdict is the same with any N as with none, and ends the report. The exit code follows it unless it's 3 | That the rest of what comes before the findings is unchanged |
+| Every finding is printed once or counted as not shown | Without `--max-findings`, all are printed. With it, each is printed or left out, never both, and there's a `Not shown` line if any is left out. At least N are printed if there are that many, and at most N that aren't clashes. No warning is printed while an error is left out | Just which are chosen, and their order |
+| `--max-findings` never changes the verdict or the exit code | The verdict is the same with any N as with none, and ends the report. The exit code follows it, as above | That all before the findings is unchanged |
 
 The printed list, diagrams, clashes, errors and verdict are compared with a plain model. It generates
 up to three messages, with every length, several kinds, wrong bays, shared positions, loaded flat
