@@ -48,3 +48,47 @@ Neither page names these:
   Neither gets a warning, and the units for the lost ports are counted as staying aboard.
 - If a position has two LOC+11 segments, the first decides where the unit comes off. The second gets no
   finding and isn't counted as not read, though a second weight is an error.
+
+## 2027-01-06, second review, at e44f5e4
+
+**No bug found.** This one looked where the first didn't, and left README.md's "What's proved" alone.
+
+### What was tried, on the built program
+
+- 20,000 weights and check digits against exact arithmetic, with pounds, both decimal marks, halves
+  and the warning's limits. All agreed, as did the 23 given cases.
+- 3,000 clashing plans with the UNAs that the proof leaves out: no release character, a line break,
+  tab or control character as a delimiter, and needless escapes. 2,955 gave just the clash, with both
+  names as sent. The other 45 are the last case in item 7.
+- Each terminator of a message lost in turn, which was always INVALID. Attached equipment, breakbulk
+  over several cells, odd tiers, and misspelt ports.
+- Closed, non-blocking and terminal streams, a reader that waits 70 s, a file-size limit, signals while
+  reading and writing, folders, and odd file names. No run that was cut short exited with 0.
+- 30,000 messages with all the options, 500 calls for 25,000 units, 100,000 EQAs and weights at one
+  position, and 500 bays at full width and height. Each took under a second.
+
+### For the owner to decide
+
+Each of these was seen, and could hurt a planner. README.md or NOTES.md gives the rule behind each,
+except as noted in 2, 3 and 5.
+
+1. **A plan sent in two messages hides its clashes.** A `42G1` at 0020182 in one, and a `22G1` at
+   0030182 in the next, is VALID with no findings. That's so even if the second's BGM says that it
+   adds to the first (function 2), and repeats the first's container number.
+2. **One piece of breakbulk on two racks gets too few restows.** `EQD+BB+YACHT1` lies on racks at
+   0020184 and 0020384, and the unit at 0020182 comes off. Only YACHT1 at 0020184 is a restow, and its
+   other half is left in place. It's also counted as two units. Neither page mentions this.
+3. **A segment that swallows the next isn't noticed by its surplus text.** With the terminator lost
+   from `EQD+CN+TSTU0000014+42P3+++4'EQA+CN+TSTU0000035'`, the only error is that UNT's count "should
+   be 6". A planner who changes the count as told gets VALID with no findings, and TSTU0000035 is gone.
+   README.md says that the errors show a lost container, but here none is left to.
+4. **A misspelt port hides restows.** With a unit for `GBFTX` under one for SGSIN,
+   `--rotation GBFXT,SGSIN` lists no restow and gives no warning. The same goes for a typo in the
+   rotation, or a carriage return or no-break space in it. Nothing names the ports of those that stay.
+5. **Only kind CN is warned of an unknown length,** though README.md says that any other length gets a
+   warning. `EQD+TE+X+H2G1` (43 ft) at 0030182, with a `22G1` at 0050182, is VALID with no findings.
+6. **Units that can't fit pass, even with `--stacks`.** Three full-height `42G1`s at 0020182, 0020183
+   and 0020184 get no finding. Nor does `EQA+CN+…+42P3` (40 ft) on a twenty-foot rack at 0010182, beside
+   a `22G1` at 0030182.
+7. **More sound input is INVALID:** a file padded with NULs, a UNOB interchange with that syntax's own
+   control-character separators and no UNA, and `?UNB` after a UNA whose terminator is a line break.
