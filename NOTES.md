@@ -1,11 +1,5 @@
 # Notes
 
-## Open questions
-- May `--max-findings` leave out a clash? Its ticket prints just N findings, but SPEC.md and rules 1
-  and 2 have every clash name its containers, and the ticket doesn't set them aside. So for now a
-  clash is printed even beyond N, and a flood of clashes stays long. SPEC.md itself only asks that
-  for a forty-footer and a twenty-footer, so the owner could let the others go by easing rule 2.
-
 ## Rules that must always hold
 1. A container of 30 ft or more that shares a row and tier with a twenty-footer in either adjoining
    bay is always reported, naming both, whatever breakbulk is there.
@@ -22,7 +16,7 @@
    aboard.
 10. `--stacks` and `--rotation` never remove a finding, or change a diagram or the list.
 11. Every finding is either printed once or counted as not shown, and never both.
-12. `--max-findings` never changes the verdict's line or the exit code.
+12. `--max-findings` never leaves out a clash, or changes the verdict's line or the exit code.
 
 ## Other rules
 - Line breaks are ignored everywhere, even after a release character or inside UNA, unless UNA makes
