@@ -602,3 +602,75 @@ test "--max-findings exits with 2 unless it's a whole number up to a million" wi
     }
   })
 }
+
+test "an EQA that's swallowed by a lost terminator is an error" with scenarios {
+  input = message([("0020182", "GBFXT", "CN+TSTU0000014+42P3+++4EQA+CN+TSTU0000035")])
+  stdout = """
+    Message 1: vessel ORION, voyage 7E, from NLRTM to GBFXT
+
+    Bays are seen from astern, with port on the left. Cells show tonnes.
+    [12] 20 ft   <12> 30 ft or more, in both its bays   ?12? length in doubt   XXXX clash
+
+    Bay 001
+          02   01
+      82   .  <12>
+    deck =========
+
+    Bay 003
+          02   01
+      82   .  <12>
+    deck =========
+
+    Position  Container    Type  Length      kg  From   To     Note
+    0020182   TSTU0000014  42P3   40 ft  12,000  NLRTM  GBFXT
+
+    1 unit listed, 0 not placed. Known weights total 12,000 kg.
+    Segments not read: BGM (1)
+
+    error: segment 11: a terminator seems to be missing before EQA
+    INVALID: 1 error, 0 warnings
+
+    """
+  with_tool(() => {
+    expect run_command("", input: input) == CommandResult { exit_code: 1, stdout }
+  })
+}
+
+test "a segment that isn't read can swallow an EQD, but escaped text isn't one" with scenarios {
+  input = message([
+    (
+      "0020182",
+      "GBFXT'FTX+AAA+++SEE EQA?+CN?+BELOW",
+      "CN+TSTU0000014+42P3'NAD+CA+EXL:172:20EQD+CN+TSTU0000020+42P3",
+    ),
+  ])
+  stdout = """
+    Message 1: vessel ORION, voyage 7E, from NLRTM to GBFXT
+
+    Bays are seen from astern, with port on the left. Cells show tonnes.
+    [12] 20 ft   <12> 30 ft or more, in both its bays   ?12? length in doubt   XXXX clash
+
+    Bay 001
+          02   01
+      82   .  <12>
+    deck =========
+
+    Bay 003
+          02   01
+      82   .  <12>
+    deck =========
+
+    Position  Container    Type  Length      kg  From   To     Note
+    0020182   TSTU0000014  42P3   40 ft  12,000  NLRTM  GBFXT
+
+    1 unit listed, 0 not placed. Known weights total 12,000 kg.
+    Segments not read: BGM (1), FTX (1), NAD (1)
+
+    error: segment 13: a terminator seems to be missing before EQD
+    INVALID: 1 error, 0 warnings
+
+    """
+  with_tool(() => {
+    expect run_command("", input: input) == CommandResult { exit_code: 1, stdout }
+  })
+}
