@@ -81,6 +81,40 @@ test "no slip of one character loses a container from a plan that still passes" 
   expect not report.is_valid or report.text.contains("\n6 units listed, 0 not placed.")
 }
 
+table Line   | text: Str                      | is_unit: Bool {
+  container  | "EQD+CN+BOX+42P3+++4"          | true
+  attached   | "EQA+CN+BOX"                   | true
+  position   | "LOC+147+0020182::5"           | false
+  weight     | "MEA+WT++KGM:9000"             | false
+  blank_port | "LOC+11+"                      | false
+  free_text  | "FTX+AAA+++SEE EQA?+CN?+BELOW" | false
+  header     | "UNH+1+BAPLIE:D:95B:UN:SMDG22" | false
+  trailer    | "UNT+2+1"                      | false
+  foreign    | "XYZ+1"                        | false
+}
+
+test "whichever terminators are lost, each container is listed or has an error of its own" (
+  lines: List<(Line, Bool)>,
+) {
+  var input = "", segment = 1, begins_segment = true, listed = 0, errors = List<Text>()
+  for (line, is_terminated) in lines {
+    if line.is_unit and begins_segment {
+      listed += 1
+    } else if line.is_unit {
+      tag = line.text[..3]
+      errors.push("error: segment {segment}: a terminator seems to be missing before {tag}")
+    }
+
+    input += "{line.text}{if is_terminated { "'" } else { "" }}\n"
+    if is_terminated { segment += 1 }
+    begins_segment = is_terminated
+  }
+
+  printed = build(input).text.lines().map(line => copy line)
+  expect printed.count(line => line.contains("  BOX")) == listed
+  expect printed.filter(line => line.contains("seems to be missing")) == errors
+}
+
 test "a line break anywhere in two interchanges changes nothing" {
   whole = "{valid}UNA:+.? '{valid}"
   at = each(0..=whole.size)
