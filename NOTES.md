@@ -29,6 +29,8 @@
   the terminator. It's then read and counted as an ordinary segment, and changes no delimiter.
 - A UNA is an error unless UNB comes next. Its delimiters are still used.
 - A field that isn't UTF-8 is read as Latin-1.
+- A segment gets an error for each terminator that seems to be missing in it, ahead of the findings
+  about its fields. An element with a second component, such as `CN:`, isn't exactly `CN`.
 - A last segment with no terminator is an error, and is still read.
 - Anything in an even bay claims both odd bays beside it, even a twenty-footer, which is an error
   there. A container of unknown length in an odd bay claims only that bay.

@@ -37,7 +37,12 @@ size-type has P or 6 as its third character.
 
 It carries on after every error, and prints the findings last. Segments count from 1, not counting
 UNA. A container with no readable position is listed as `NOT PLACED`, and can't be checked for clashes.
-One whose EQD is lost in a damaged segment can't be listed at all, and only the errors show it.
+One whose EQD or EQA is lost in a damaged segment can't be listed at all.
+
+In any segment, an element after the tag that ends in `EQD` or `EQA` is an error if the next element is
+exactly `CN`, since a terminator seems to be missing there. **This notices no other lost terminator,**
+such as one before `EQD+BB`, `EQA+cn` or a LOC. Then UNT's count may be the only error, so find out why
+it's wrong before you change it.
 
 It exits with 0 if there are no errors (warnings are allowed), 1 if there are, 2 for a bad command
 line or an unreadable file, and 3 if the output couldn't be written.

@@ -54,6 +54,7 @@ fn validate(input: [u8]) -> Validated {
 
   var findings = Findings {}
   segments = edifact.split(input, edit findings)
+  baplie.check_terminators(segments, edit findings)
   envelope.check(segments, edit findings)
   plans = baplie.read_plans(segments, edit findings)
   for at, plan in plans {
