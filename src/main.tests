@@ -674,3 +674,86 @@ test "a segment that isn't read can swallow an EQD, but escaped text isn't one" 
     expect run_command("", input: input) == CommandResult { exit_code: 1, stdout }
   })
 }
+
+test "a small letter or a space hides no clash or duplicate" with scenarios {
+  input = message([
+    ("0030182", "GBFXT", "CN+TSTU0000014+l5g1"),
+    ("0050182", "GBFXT", "CN+TSTU0000020+22G1"),
+    ("0050282", "GBFXT", "CN +TSTU0000020+ 22G1"),
+  ])
+  stdout = """
+    Message 1: vessel ORION, voyage 7E, from NLRTM to GBFXT
+
+    Bays are seen from astern, with port on the left. Cells show tonnes.
+    [12] 20 ft   <12> 30 ft or more, in both its bays   ?12? length in doubt   XXXX clash
+
+    Bay 001
+          02   01
+      82   .  ?12?
+    deck =========
+
+    Bay 003
+          02   01
+      82   .  ?12?
+    deck =========
+
+    Bay 005
+          02   01
+      82 [12] XXXX
+    deck =========
+
+    Position  Container    Type  Length      kg  From   To     Note
+    0030182   TSTU0000014  L5G1   45 ft  12,000  NLRTM  GBFXT
+    0050182   TSTU0000020  22G1   20 ft  12,000  NLRTM  GBFXT
+    0050282   TSTU0000020  22G1   20 ft  12,000  NLRTM  GBFXT
+
+    3 units listed, 0 not placed. Known weights total 36,000 kg.
+    Segments not read: BGM (1)
+
+    error: segment 11: TSTU0000014 is 45 ft and needs an even bay, but is at 0030182
+    error: segment 16: clash in 0050182: TSTU0000014 (45 ft at 0030182) and TSTU0000020 (20 ft at 0050182)
+    error: segment 21: TSTU0000020 is already in the plan, at segment 16
+    INVALID: 3 errors, 0 warnings
+
+    """
+  with_tool(() => {
+    expect run_command("", input: input) == CommandResult { exit_code: 1, stdout }
+  })
+}
+
+test "a small letter or a space makes no clash of breakbulk on a rack" with scenarios {
+  input = message([
+    ("0020182", "GBFXT", "CN+TSTU0000014+42p3'EQA+ cn+TSTU0000020"),
+    ("0020182", "GBFXT", "BB +CRATE1"),
+  ])
+  stdout = """
+    Message 1: vessel ORION, voyage 7E, from NLRTM to GBFXT
+
+    Bays are seen from astern, with port on the left. Cells show tonnes.
+    [12] 20 ft   <12> 30 ft or more, in both its bays   ?12? length in doubt   XXXX clash
+
+    Bay 001
+          02   01
+      82   .  <24>
+    deck =========
+
+    Bay 003
+          02   01
+      82   .  <24>
+    deck =========
+
+    Position  Container    Type  Length      kg  From   To     Note
+    0020182   TSTU0000014  42P3   40 ft  12,000  NLRTM  GBFXT
+    0020182   TSTU0000020  -       ? ft       -  NLRTM  GBFXT  attached
+    0020182   CRATE1       -       ? ft  12,000  NLRTM  GBFXT  kind BB
+
+    3 units listed, 0 not placed. Known weights total 24,000 kg.
+    Segments not read: BGM (1)
+
+    VALID: 0 errors, 0 warnings
+
+    """
+  with_tool(() => {
+    expect run_command("", input: input) == CommandResult { exit_code: 0, stdout }
+  })
+}
