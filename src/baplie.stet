@@ -1,6 +1,6 @@
 // Reads BAPLIE 2.2 segments into stowage plans. A broken envelope doesn't stop it.
 import ./cells { Cell }
-import ./containers { Container }
+import ./containers { Container, code_for }
 import ./edifact { Segment }
 import ./findings { Findings }
 import ./weights
@@ -162,7 +162,7 @@ pub spec data Entry {
   segment: Int,
   number: Text,
   kind: [u8],
-  size_type: Text,
+  size_type: [u8],
   is_attached: Bool,
   position: Text,
   cell: Cell?,
@@ -173,7 +173,7 @@ pub spec fn entries(listed: [Container]) -> [Entry] {
     segment: container.segment,
     number: container.number,
     kind: container.kind.bytes,
-    size_type: container.size_type,
+    size_type: container.size_type.bytes,
     is_attached: container.is_attached,
     position: container.position,
     cell: container.cell,
@@ -201,7 +201,7 @@ pub spec fn entry_at(segments: [Segment], at: Int) -> Entry {
     segment: segments[at].number,
     number: segments[at].field(2),
     kind: kind_for(segments[at].field(1)),
-    size_type: segments[at].field(3),
+    size_type: code_for(segments[at].field(3)),
     is_attached: segments[at].tag() == "EQA",
     position,
     cell: cell_at(position),
@@ -209,7 +209,7 @@ pub spec fn entry_at(segments: [Segment], at: Int) -> Entry {
 }
 
 spec fn kind_for(written: Str) -> [u8] {
-  if written.is_blank() { "CN".bytes } else { written.bytes.map(byte => byte.upper_ascii()) }
+  if written.is_blank() { "CN".bytes } else { code_for(written) }
 }
 
 // Messages count from 0.

@@ -19,6 +19,11 @@ pub data Container {
   discharge_port: Text = "",
 }
 
+// Plain spaces and the case of a to z mean nothing in a kind, a size-type or a number.
+pub spec fn code_for(written: [u8]) -> [u8] {
+  written.filter(byte => byte != ' ').map(byte => byte.upper_ascii())
+}
+
 pub fn Container.length(self) -> Length {
   // The claims about clashes rely on this.
   claim result.is_long == cells.is_long_type(@size_type)

@@ -3,7 +3,7 @@ import printf { replace_control_chars }
 import unicode
 import ./baplie { Heading, Plan }
 import ./cells { Cell }
-import ./containers { Container, name_for }
+import ./containers { Container, code_for, name_for }
 import ./diagrams
 import ./edifact { Segment }
 import ./envelope
@@ -189,8 +189,8 @@ spec fn are_side_by_side(
     and twenty < segments.size
     and stows(segments, long, long_at)
     and stows(segments, twenty, twenty_at)
-    and cells.is_long_type(segments[long].field(3))
-    and segments[twenty].field(3).starts_with("2")
+    and cells.is_long_type(code_for(segments[long].field(3)))
+    and code_for(segments[twenty].field(3)).starts_with("2")
     and baplie.message_at(segments, long) == baplie.message_at(segments, twenty)
     and cells.adjoins(long_at, twenty_at)
 }

@@ -1,4 +1,7 @@
 // These tests judge the printed text alone, from a message's bytes.
+import random
+import ./samples
+
 const valid: Str = embed "../examples/valid.edi"
 
 // A ship this small makes containers meet often. Odd bays get twenty-footers, and even ones
@@ -364,6 +367,32 @@ test "a number is a duplicate just when both are containers, however their kinds
   report = build("LOC+147+0010182'EQD+{first}+SAME'LOC+147+0030182'{tag}+{second}+SAME'")
   expect report.text.contains("error: segment 4: SAME is already in the plan, at segment 2")
     == (container_kinds.has(first) and container_kinds.has(second))
+}
+
+fn untidy(code: Str, edit rng: random.Rng) -> Text {
+  var text = " ".repeat(rng.below(2))
+  for char in code.chars {
+    text.push_char(if rng.below(2) == 0 { char } else { char.lower_ascii() })
+    text += " ".repeat(rng.below(3))
+  }
+
+  text
+}
+
+test "spaces and small letters in kinds and size-types change nothing in a report" (seed: u32) {
+  tidy = samples.message_for(samples.random_load(seed))
+  var rng = random.new(seed), input = ""
+  for line in tidy.lines() {
+    var fields = line.trim_suffix("'").split('+').map(field => copy field)
+    if fields[0] is "EQD" | "EQA" {
+      for at in [1, 3] { fields[at] = untidy(fields[at], edit rng) }
+    }
+
+    input += "{fields.join("+")}'"
+  }
+
+  extras = Extras { rotation: Rotation.parse("GBFXT,SGSIN") }
+  expect build(input, extras) == build(tidy, extras)
 }
 
 test "a container's unlikely weight gets a warning, and is still drawn and totalled" {
