@@ -17,6 +17,8 @@
 10. `--stacks` and `--rotation` never remove a finding, or change a diagram or the list.
 11. Every finding is either printed once or counted as not shown, and never both.
 12. `--max-findings` never leaves out a clash, or changes the verdict's line or the exit code.
+13. Plain spaces, or the case of a to z, in a kind or size-type never change how a unit is judged or
+    shown.
 
 ## Other rules
 - Line breaks are ignored everywhere, even after a release character or inside UNA, unless UNA makes
@@ -45,8 +47,8 @@
 - Several EQDs after one LOC+147 all have that position, and the first has its weight.
 - Container numbers are compared without their spaces or case. Only equipment of kind CN has its
   number checked.
-- A kind, in EQD or EQA, is read and shown with a to z as capitals, and a blank one is CN. A kind
-  that isn't known is no error.
+- A kind or size-type, in EQD or EQA, is read and shown without plain spaces, and with a to z as
+  capitals. A blank kind is CN, and one that isn't known is no error.
 - A row of the list with a field of over 60 bytes is printed whole, but isn't lined up with the rest.
 - Each space is judged alone, so breakbulk in an even bay may rest on a twenty-foot rack in each odd
   bay. Its whole weight is drawn in both. An attached (EQA) flat rack carries no breakbulk.

@@ -1,6 +1,6 @@
 // Reads BAPLIE 2.2 segments into stowage plans. A broken envelope doesn't stop it.
 import ./cells { Cell }
-import ./containers { Container, code_for }
+import ./containers { Container, as_code, code_for }
 import ./edifact { Segment }
 import ./findings { Findings }
 import ./weights
@@ -305,7 +305,7 @@ fn read_equipment(segment: Segment, edit stowage: Stowage?, edit findings: Findi
     number: segment.field(2),
     kind: read_kind(segment.field(1)),
     is_attached: segment.tag() == "EQA",
-    size_type: segment.field(3),
+    size_type: as_code(segment.field(3)),
   }
 
   if edit stowage is some(place) {
@@ -326,7 +326,7 @@ fn read_equipment(segment: Segment, edit stowage: Stowage?, edit findings: Findi
 fn read_kind(written: Str) -> Text {
   claim result.bytes == kind_for(written)
 
-  if written.is_blank() { "CN" } else { written.upper_ascii() }
+  if written.is_blank() { "CN" } else { as_code(written) }
 }
 
 fn unread_label(segment: Segment) -> Text {

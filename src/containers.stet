@@ -2,6 +2,8 @@
 import ./cells { Cell, Length }
 import ./findings { Findings }
 
+part proofs/containers
+
 const min_likely_kilograms = 1000
 const max_likely_kilograms = 60_000
 
@@ -22,6 +24,13 @@ pub data Container {
 // Plain spaces and the case of a to z mean nothing in a kind, a size-type or a number.
 pub spec fn code_for(written: [u8]) -> [u8] {
   written.filter(byte => byte != ' ').map(byte => byte.upper_ascii())
+}
+
+pub fn as_code(written: Str) -> Text {
+  claim result.bytes == code_for(written)
+
+  proof spaces_are_dropped(written)
+  written.replace(" ", "").upper_ascii()
 }
 
 pub fn Container.length(self) -> Length {
@@ -65,7 +74,7 @@ pub fn check(containers: [Container], edit findings: Findings) {
     // takes.
     if container.kind != "CN" { continue }
 
-    (segment, number) = (container.segment, container.number.replace(" ", "").upper_ascii())
+    (segment, number) = (container.segment, as_code(container.number))
     if number.is_blank() {
       findings.warning(segment, "the container has no number")
       continue
