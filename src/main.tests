@@ -757,3 +757,62 @@ test "a small letter or a space makes no clash of breakbulk on a rack" with scen
     expect run_command("", input: input) == CommandResult { exit_code: 0, stdout }
   })
 }
+
+test "a yacht on two racks is restowed whole, with what's above it" with scenarios {
+  input = message([
+    ("0020182", "GBFXT", "CN+TSTU0000014+42G1"),
+    ("0020382", "SGSIN", "CN+TSTU0000020+42G1"),
+    ("0020184", "SGSIN", "CN+TSTU0000035+42P3"),
+    ("0020384", "SGSIN", "CN+TSTU0000040+42P3"),
+    ("0020184", "SGSIN", "BB+YACHT1"),
+    ("0020384", "SGSIN", "BB+yacht 1"),
+    ("0020386", "SGSIN", "BB+MAST1"),
+  ])
+  stdout = """
+    Message 1: vessel ORION, voyage 7E, from NLRTM to GBFXT
+
+    Bays are seen from astern, with port on the left. Cells show tonnes.
+    [12] 20 ft   <12> 30 ft or more, in both its bays   ?12? length in doubt   XXXX clash
+
+    Bay 001
+          04   02   01   03
+      86   .    .    .  ?12?
+      84   .    .  <24> <24>
+      82   .    .  <12> <12>
+    deck ===================
+
+    Bay 003
+          04   02   01   03
+      86   .    .    .  ?12?
+      84   .    .  <24> <24>
+      82   .    .  <12> <12>
+    deck ===================
+
+    Position  Container    Type  Length      kg  From   To     Note
+    0020182   TSTU0000014  42G1   40 ft  12,000  NLRTM  GBFXT
+    0020184   TSTU0000035  42P3   40 ft  12,000  NLRTM  SGSIN
+    0020184   YACHT1       -       ? ft  12,000  NLRTM  SGSIN  kind BB
+    0020382   TSTU0000020  42G1   40 ft  12,000  NLRTM  SGSIN
+    0020384   TSTU0000040  42P3   40 ft  12,000  NLRTM  SGSIN
+    0020384   yacht 1      -       ? ft  12,000  NLRTM  SGSIN  kind BB
+    0020386   MAST1        -       ? ft  12,000  NLRTM  SGSIN  kind BB
+
+    7 units listed, 0 not placed. Known weights total 84,000 kg.
+    Segments not read: BGM (1)
+
+    GBFXT: 1 unit off, 4 restows
+      0020184 TSTU0000035 for SGSIN
+      0020184 YACHT1 for SGSIN
+      0020384 yacht 1 for SGSIN
+      0020386 MAST1 for SGSIN
+    SGSIN: 6 units off, 0 restows
+    Staying aboard: 0 units
+
+    VALID: 0 errors, 0 warnings
+
+    """
+  with_tool(() => {
+    expect run_command("--rotation GBFXT,SGSIN", input: input)
+      == CommandResult { exit_code: 0, stdout }
+  })
+}
