@@ -1,6 +1,6 @@
 // Follows a plan through a rotation, to find what has to be lifted out of the way at each call.
 import ./cells { Bay, Cell, Row }
-import ./containers { Container }
+import ./containers { Container, code_for }
 import ./occupancy
 import ./rotation { Rotation }
 
@@ -42,6 +42,31 @@ spec fn is_above_in(
   }
 }
 
+spec fn is_part(container: Container) -> Bool {
+  container.is_breakbulk()
+    and not container.is_attached
+    and container.cell is not none
+    and not container.number.is_blank()
+}
+
+spec fn are_one_piece(a: Container, b: Container) -> Bool {
+  is_part(a) and is_part(b) and code_for(a.number) == code_for(b.number)
+}
+
+// With these restows, nothing that's left in place is above a lifted unit, or in one piece with it.
+spec fn are_enough(containers: [Container], off_at: [Size?], call: Int, restows: [Size]) -> Bool {
+  require off_at.size == containers.size
+
+  every lifted in 0..containers.size, other in 0..containers.size {
+    if (off_at[lifted] == call or restows.has(lifted))
+        and (off_at[other] else call + 1) > call
+        and (is_above(containers, containers[other], containers[lifted])
+          or are_one_piece(containers[other], containers[lifted])) {
+      restows.has(other)
+    }
+  }
+}
+
 spec fn is_rising(indexes: [Size]) -> Bool {
   every i in 0..indexes.size, j in 0..i { indexes[j] < indexes[i] }
 }
@@ -58,14 +83,22 @@ pub fn follow(containers: [Container], rotation: Rotation) -> Voyage {
   claim result.units_staying == off_at.count(off => off is none)
   claim result.calls.sum(call => call.units_off) + result.units_staying == containers.size
 
-  // A unit is a restow just when it's going further, and is above one that's off or a restow.
-  // Nothing is above itself, even through others, so restows can't just account for each other.
-  claim every at, call in result.calls, upper in 0..containers.size {
-    call.restows.has(upper)
-      == ((off_at[upper] else at + 1) > at and any lower in 0..containers.size {
-        (off_at[lower] == at or call.restows.has(lower))
-          and is_above(containers, containers[upper], containers[lower])
-      })
+  // The restows are enough, and any others that would be include them all. So none is needless, not
+  // even the parts of a piece that would only account for each other.
+  claim every at, call in result.calls { are_enough(containers, off_at, at, call.restows) }
+  claim every at, call in result.calls, others: List<Size> {
+    if are_enough(containers, off_at, at, others) {
+      every index in call.restows { others.has(index) }
+    }
+  }
+
+  // What's aboard of a piece is lifted whole or not at all.
+  claim every at, call in result.calls, a in 0..containers.size, b in 0..containers.size {
+    if are_one_piece(containers[a], containers[b])
+        and (off_at[a] else at) >= at
+        and (off_at[b] else at) >= at {
+      (off_at[a] == at or call.restows.has(a)) == (off_at[b] == at or call.restows.has(b))
+    }
   }
 
   claim every call in result.calls { is_rising(call.restows) }

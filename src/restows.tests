@@ -1,3 +1,4 @@
+import random
 import ./report { Extras }
 import ./samples { Port, message }
 
@@ -63,13 +64,32 @@ fn is_modeled_above(load: [samples.Unit], upper: samples.Unit, lower: samples.Un
   })
 }
 
+table Number | written: Str | piece: Int? {
+  yacht      | "YACHT1"     | 1
+  untidy     | " yacht 1"   | 1
+  mast       | "MAST"       | 2
+  crane      | "CRANE"      | 3
+  missing    | ""           | none
+  blank      | "\t"         | none
+}
+
+fn modeled_piece(unit: samples.Unit) -> Int? {
+  if unit.piece != :breakbulk or unit.cell is none { return none }
+  Number.all.first_where(number => number.written == unit.name)?.piece
+}
+
+fn is_lifted_with(load: [samples.Unit], unit: samples.Unit, other: samples.Unit) -> Bool {
+  is_modeled_above(load, unit, other)
+    or modeled_piece(unit) is some(piece) and modeled_piece(other) == piece
+}
+
 fn modeled_paragraph(load: [samples.Unit], ports: [Port]) -> Text {
   var aboard = load.sorted_by(unit => unit.position()), text = ""
   for call in ports {
     off = aboard.filter(unit => unit.to?.code == call.code)
     var lifted = copy off
     while aboard.first_where(
-      unit => not lifted.has(unit) and lifted.any(other => is_modeled_above(load, unit, other))
+      unit => not lifted.has(unit) and lifted.any(other => is_lifted_with(load, unit, other))
     ) is some(next) {
       lifted.push(next)
     }
@@ -78,7 +98,8 @@ fn modeled_paragraph(load: [samples.Unit], ports: [Port]) -> Text {
     moved = aboard.filter(unit => lifted.has(unit))
     text += "{call.code}: {counted(off)} off, {moved.size.with_noun("restow")}\n"
     for unit in moved {
-      text += "  {unit.position()} {unit.name} for {unit.to?.written else "-"}\n"
+      name = if unit.name.is_blank() { "(unnumbered, segment {unit.segment})" } else { unit.name }
+      text += "  {unit.position()} {name} for {unit.to?.written else "-"}\n"
     }
   }
 
@@ -103,5 +124,20 @@ test "a rotation adds just the model's paragraph to what --stacks prints" (
     totals_end = "Segments not read: BGM (1)\n\n"
     text = checked.text.replace(totals_end, "{totals_end}{modeled_paragraph(load, ports)}\n\n")
     expect report.build(input, Extras { rotation }) == report.Report { ..checked, text }
+  }
+}
+
+// Those loads have no number twice. These have only a few numbers, and more breakbulk.
+test "pieces of breakbulk are lifted as the model says" (seed: u32, ports: Ports) {
+  var rng = random.new(seed)
+  for round in 0..10 {
+    var load = samples.random_load(Int(seed) * 10 + round)
+    for edit unit in load {
+      unit.name = Number.all[rng.below(Number.all.size)].written
+      if rng.below(2) == 0 { unit.piece = :breakbulk }
+    }
+
+    expect printed(samples.message_for(load), ports.map(call => call.written).join(","))
+      == [modeled_paragraph(load, ports)]
   }
 }
