@@ -19,6 +19,8 @@
 12. `--max-findings` never leaves out a clash, or changes the verdict's line or the exit code.
 13. Plain spaces, or the case of a to z, in a kind or size-type never change how a unit is judged or
     shown.
+14. At each call, a piece of breakbulk that's aboard is lifted whole or not at all. A part that's
+    lifted for that reason isn't a needless restow.
 
 ## Other rules
 - Line breaks are ignored everywhere, even after a release character or inside UNA, unless UNA makes
@@ -60,6 +62,7 @@
   in two stacks, and still gets one error at most for standing on a longer unit.
 - A space that's a clash in the plan is one at every call. So its breakbulk isn't above its flat rack,
   even once the unit that made the clash has come off.
+- An EQA of kind BB is no part of a piece of breakbulk, whatever its number.
 - A port in the rotation is empty if it's blank, so `--rotation ""` and `--rotation "GBFXT, "` exit 2.
   Ports lose only the plain space, and every letter is made a capital, not just a to z.
 - Every message starts from the rotation's first call, whatever its heading says.

@@ -87,6 +87,9 @@ paragraph after each plan's totals:
 - A unit is lifted if it comes off, or is above one that's lifted. Above means at any higher tier of
   an odd bay and row that both are in, so deck cargo is above the hold. Breakbulk is also above a
   flat rack whose space it shares without a clash.
+- Placed breakbulk units with one number, compared without spaces or case, are parts of one piece. A
+  blank number joins nothing. When one part is lifted, so is every part that's still aboard, but not
+  the racks under them. Each part is listed and counted as a unit, and comes off at its own port.
 - A lifted unit that doesn't come off is a restow, and goes back where it was. Restows aren't
   findings. Attached and unplaced units are counted, but are never restows.
 
@@ -151,7 +154,8 @@ Several rules rely on these jobs, which are only tested:
 | A valid plan's positions all have seven digits | If any LOC+147 gives anything else, the verdict is INVALID | |
 | A container is drawn where it's stowed | Which containers are in each space | All of the drawing |
 | With `--stacks` or `--rotation`, a unit over a gap or a twenty-footer on a longer unit never passes | Either one makes the verdict INVALID, and nothing else in the stack check does. A gap needs something lower in the same stack, so a whole stack that floats passes. Breakbulk may be over a gap | How many findings there are, their order, and which units they name. The warning for a step in the hull |
-| Nothing left in place is above a lifted unit, and no restow is needless or listed twice | At each call, the restows are just the units that are going further and are above one that's lifted. Each is found once | Ordering and printing the restows |
+| Nothing left in place is above a lifted unit, and no restow is needless or listed twice | At each call, the restows are the fewest units that leave nothing in place above a lifted unit or in one piece with it. Each is found once | Ordering and printing the restows |
+| A piece of breakbulk is lifted whole or not at all | At each call, if one part that's aboard comes off or is a restow, then each of the others does or is | Telling which units can be parts: placed breakbulk with a number |
 | Every unit is counted once | Each unit is counted at the first call at its port, or else as staying aboard. The counts add up to all of the units | Printing the counts |
 | `--stacks` and `--rotation` never remove a finding, or change a diagram or the list | With any options, the report has every diagram, list and clash that it has without them. It has every other finding too, unless `--max-findings` is given | Their order, and that nothing else in the report changes |
 | Every finding is printed once or counted as not shown | Without `--max-findings`, all are printed. With it, each is printed or left out, never both, and there's a `Not shown` line if any is left out. At least N are printed if there are that many, and at most N that aren't clashes. No warning is printed while an error is left out | Just which are chosen, and their order |

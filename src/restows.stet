@@ -1,6 +1,6 @@
 // Follows a plan through a rotation, to find what has to be lifted out of the way at each call.
 import ./cells { Bay, Cell, Row }
-import ./containers { Container, code_for }
+import ./containers { Container, as_code, code_for }
 import ./occupancy
 import ./rotation { Rotation }
 
@@ -10,14 +10,15 @@ part proofs/restows
 pub data Call { port_code: Text, units_off: Int, restows: List<Size> }
 pub data Voyage { calls: List<Call>, units_staying: Int }
 
-// An odd bay and row, through both the hold and the deck.
-data Column { bay: Bay, row: Row }
+// Units that may lift each other: those in one odd bay and row, through both the hold and the deck,
+// or the parts of the piece of breakbulk that has this number.
+type Group = column(Bay, Row) | piece(Text)
 
-// Where a unit is in one column. Each tier has two levels, so that breakbulk is above its rack.
-data Footing { column: Column, level: Int }
+// Where a unit is in one group. In a column, each tier has two levels, so that breakbulk is above
+// its rack. A piece has just one.
+data Footing { group: Group, level: Int }
 
-// A unit's `height` is more than that of any unit which it's above.
-data Unit { off_at: Size?, height: Int, footings: List<Footing> }
+data Unit { off_at: Size?, footings: List<Footing> }
 
 spec fn is_above(containers: [Container], upper: Container, lower: Container) -> Bool {
   any high: Cell, low: Cell {
@@ -42,7 +43,7 @@ spec fn is_above_in(
   }
 }
 
-spec fn is_part(container: Container) -> Bool {
+fn is_part(container: Container) -> Bool {
   container.is_breakbulk()
     and not container.is_attached
     and container.cell is not none
@@ -53,6 +54,10 @@ spec fn are_one_piece(a: Container, b: Container) -> Bool {
   is_part(a) and is_part(b) and code_for(a.number) == code_for(b.number)
 }
 
+spec fn goes_with(containers: [Container], other: Container, lifted: Container) -> Bool {
+  is_above(containers, other, lifted) or are_one_piece(other, lifted)
+}
+
 // With these restows, nothing that's left in place is above a lifted unit, or in one piece with it.
 spec fn are_enough(containers: [Container], off_at: [Size?], call: Int, restows: [Size]) -> Bool {
   require off_at.size == containers.size
@@ -60,10 +65,19 @@ spec fn are_enough(containers: [Container], off_at: [Size?], call: Int, restows:
   every lifted in 0..containers.size, other in 0..containers.size {
     if (off_at[lifted] == call or restows.has(lifted))
         and (off_at[other] else call + 1) > call
-        and (is_above(containers, containers[other], containers[lifted])
-          or are_one_piece(containers[other], containers[lifted])) {
+        and goes_with(containers, containers[other], containers[lifted]) {
       restows.has(other)
     }
+  }
+}
+
+// Nothing would be enough without each of these. It wouldn't do to give each a reason, since the
+// parts of a piece could account for each other.
+spec fn are_needed(containers: [Container], off_at: [Size?], call: Int, restows: [Size]) -> Bool {
+  require off_at.size == containers.size
+
+  every index in restows, others: List<Size> {
+    if are_enough(containers, off_at, call, others) { others.has(index) }
   }
 }
 
@@ -83,13 +97,9 @@ pub fn follow(containers: [Container], rotation: Rotation) -> Voyage {
   claim result.units_staying == off_at.count(off => off is none)
   claim result.calls.sum(call => call.units_off) + result.units_staying == containers.size
 
-  // The restows are enough, and any others that would be include them all. So none is needless, not
-  // even the parts of a piece that would only account for each other.
-  claim every at, call in result.calls { are_enough(containers, off_at, at, call.restows) }
-  claim every at, call in result.calls, others: List<Size> {
-    if are_enough(containers, off_at, at, others) {
-      every index in call.restows { others.has(index) }
-    }
+  claim every at, call in result.calls {
+    are_enough(containers, off_at, at, call.restows)
+      and are_needed(containers, off_at, at, call.restows)
   }
 
   // What's aboard of a piece is lifted whole or not at all.
@@ -104,15 +114,20 @@ pub fn follow(containers: [Container], rotation: Rotation) -> Voyage {
   claim every call in result.calls { is_rising(call.restows) }
 
   units = as_units(containers, rotation)
-  order = bottom_up(units)
+  members = by_group(units)
   var calls = List<Call>()
   for call, port_code in rotation.ports {
     invariant calls.size == call
     invariant calls.sum(done => done.units_off)
       == units.count(unit => not unit.stays_after(call - 1))
 
+    invariant every at, done in calls { are_enough(containers, off_at, at, done.restows) }
+    invariant every at, done in calls { are_needed(containers, off_at, at, done.restows) }
+
     units_off = units.count(unit => unit.off_at == call)
-    calls.push(Call { port_code, units_off, restows: restows_at(units, order, call) })
+    restows = restows_at(units, members, call)
+    proof units_stand_for_containers(containers, off_at, units, call, restows)
+    calls.push(Call { port_code, units_off, restows })
   }
 
   Voyage { calls, units_staying: units.count(unit => unit.off_at is none) }
@@ -126,25 +141,29 @@ fn as_units(containers: [Container], rotation: Rotation) -> List<Unit> {
     if unit.off_at is some(call) { call < rotation.ports.size }
   }
 
-  claim every upper in 0..result.size, lower in 0..result.size {
-    covers(result[upper].footings, result[lower].footings)
-      == is_above(containers, containers[upper], containers[lower])
+  claim every lifted in 0..result.size, other in 0..result.size {
+    any_lifts(result[lifted].footings, result[other].footings)
+      == goes_with(containers, containers[other], containers[lifted])
   }
-
-  claim has_heights(result)
 
   clashes = occupancy.clashes(containers)
   units = containers.map(container => Unit {
     off_at: rotation.first_call_at(container.discharge_port),
-    height: if container.cell is some(cell) { level(cell, container.is_breakbulk()) } else { 0 },
     footings: footings_of(container, clashes),
   })
 
-  prove every upper in 0..units.size, lower in 0..units.size {
-    covers(units[upper].footings, units[lower].footings)
-      == is_above(containers, containers[upper], containers[lower])
+  prove every lifted in 0..units.size, other in 0..units.size {
+    any_lifts(units[lifted].footings, units[other].footings)
+      == goes_with(containers, containers[other], containers[lifted])
   } by {
-    covers_is_above(containers, clashes, upper, units[upper].footings, lower, units[lower].footings)
+    footings_say_what_goes(
+      containers,
+      clashes,
+      lifted,
+      units[lifted].footings,
+      other,
+      units[other].footings,
+    )
   }
 
   units
@@ -153,75 +172,132 @@ fn as_units(containers: [Container], rotation: Rotation) -> List<Unit> {
 fn footings_of(container: Container, clashes: Map<Cell, List<Size>>) -> List<Footing> {
   claim are_footings(result, container, clashes)
 
-  occupancy.spaces_of(container).map(space => footing_in(space, container, clashes))
+  var footings = occupancy.spaces_of(container).map(space => footing_in(space, container, clashes))
+  if is_part(container) {
+    footings.push(Footing { group: :piece(as_code(container.number)), level: 0 })
+  }
+
+  footings
 }
 
 fn footing_in(space: Cell, container: Container, clashes: Map<Cell, List<Size>>) -> Footing {
+  is_on_top = container.is_breakbulk() and not clashes.has(space)
   Footing {
-    column: Column { bay: space.bay, row: space.row },
-    level: level(space, container.is_breakbulk() and not clashes.has(space)),
+    group: :column(space.bay, space.row),
+    level: 2 * space.tier + if is_on_top { 1 } else { 0 },
   }
 }
 
-fn level(cell: Cell, is_on_top: Bool) -> Int {
-  2 * cell.tier + if is_on_top { 1 } else { 0 }
+// Returns the indexes of the units in each group.
+fn by_group(units: [Unit]) -> Map<Group, List<Size>> {
+  claim has_members(result, units)
+
+  var members = Map<Group, List<Size>>()
+  for index, unit in units {
+    invariant has_members(members, units[..index])
+
+    for at, footing in unit.footings {
+      invariant has_members(members, units[..index])
+      invariant every done in unit.footings[..at] { is_member(members, done.group, index) }
+
+      members.get_or_insert(footing.group, []).push(index)
+    }
+  }
+
+  members
 }
 
-fn bottom_up(units: [Unit]) -> List<Size> {
-  claim is_bottom_up(units, result)
+// The restows that have been found at one call, and the footings of those and the units coming off.
+data Search { restows: Set<Size> = Set(), lifted: List<Footing> = [] }
 
-  List.filled_by(units.size, index => Size(index)).sorted_by(index => units[index].height)
-}
-
-// From the bottom up, all that's under a unit has been settled by its turn, so one pass will do.
-fn restows_at(units: [Unit], order: [Size], call: Size) -> List<Size> {
-  proved require has_heights(units) and is_bottom_up(units, order)
+// A part may lift one that's lower than itself, so this searches out from the units that come off.
+fn restows_at(units: [Unit], members: Map<Group, List<Size>>, call: Size) -> List<Size> {
+  proved require has_members(members, units)
   claim are_restows(units, call, result)
   claim is_rising(result)
 
-  var restows = List<Size>(), lowest_lifted = Map<Column, Int>()
-  for at, index in order {
-    invariant every done in restows { order[..at].has(done) }
-    invariant every i in 0..restows.size, j in 0..i { restows[i] != restows[j] }
-    invariant every i in 0..at {
-      restows.has(order[i]) == must_move(units, call, restows, order[i])
-    }
-
+  var search = Search.new(units, call), lowest_cleared = Map<Group, Int>(), done = 0
+  while done < search.lifted.size {
+    invariant search.is_sound(units, call)
+    invariant every at in 0..done { is_covered(search.lifted[at], lowest_cleared) }
     invariant every footing: Footing {
-      clears(footing, lowest_lifted) == any i in 0..at {
-        is_lifted(units, call, restows, order[i]) and tops(footing, units[order[i]].footings)
-      }
+      if is_covered(footing, lowest_cleared) { search.has_cleared(units, call, footing) }
     }
 
-    unit = units[index]
-    is_restow = unit.stays_after(call) and unit.is_over(lowest_lifted)
-    if is_restow { restows.push(index) }
-    if is_restow or unit.off_at == call { unit.lift(edit lowest_lifted) }
+    footing = search.lifted[done]
+    done += 1
+
+    // A footing lifts no more than one at or below it did, so a crowded group isn't searched again
+    // for each of its units.
+    if is_covered(footing, lowest_cleared) { continue }
+
+    search.lift_neighbors(units, call, footing, members[footing.group])
+    lowest_cleared[footing.group] = footing.level
   }
 
-  restows.sorted()
+  search.restows.keys().sorted()
+}
+
+fn is_covered(footing: Footing, levels: Map<Group, Int>) -> Bool {
+  levels.get(footing.group) is some(level) and level <= footing.level
+}
+
+fn Search.new(units: [Unit], call: Size) -> Search {
+  claim result.is_sound(units, call)
+
+  var search = Search {}
+  for at, unit in units {
+    invariant search.restows.is_empty()
+    invariant every done in units[..at], footing in done.footings {
+      if done.off_at == call { search.lifted.has(footing) }
+    }
+
+    invariant every footing in search.lifted { has_to_rise(units, call, footing) }
+
+    if unit.off_at == call { search.lifted.extend(unit.footings) }
+  }
+
+  search
+}
+
+// Makes a restow of each of a footing's neighbors that has to move with it.
+fn Search.lift_neighbors(
+  edit self,
+  units: [Unit],
+  call: Size,
+  footing: Footing,
+  neighbors: [Size],
+) {
+  proved require @is_sound(units, call) and has_to_rise(units, call, footing)
+  claim @is_sound(units, call) and @extends(old self)
+  claim every index, unit in units {
+    if neighbors.has(index) and unit.must_move(call, footing) { @restows.has(index) }
+  }
+
+  for at, index in neighbors {
+    invariant @is_sound(units, call) and @extends(old self)
+    invariant every done, unit in units {
+      if neighbors[..at].has(done) and unit.must_move(call, footing) { @restows.has(done) }
+    }
+
+    if units[index].must_move(call, footing) and not @restows.has(index) {
+      spec before = self
+      prove is_needed(units, call, index)
+      @restows.add(index)
+      @lifted.extend(units[index].footings)
+      prove every other: Footing {
+        @lifted.has(other) == (before.lifted.has(other) or units[index].footings.has(other))
+      }
+    }
+  }
 }
 
 fn Unit.stays_after(self, call: Int) -> Bool { not (@off_at is some(off) and off <= call) }
 
-fn Unit.is_over(self, levels: Map<Column, Int>) -> Bool {
-  claim result == any footing in @footings { clears(footing, levels) }
-
-  @footings.any(footing => levels.get(footing.column) is some(lower) and lower < footing.level)
+fn Unit.must_move(self, call: Size, lifted: Footing) -> Bool {
+  @stays_after(call) and @footings.any(footing => lifted.lifts(footing))
 }
 
-fn Unit.lift(self, edit lowest_lifted: Map<Column, Int>) {
-  claim every other: Footing {
-    clears(other, lowest_lifted) == (clears(other, old lowest_lifted) or tops(other, @footings))
-  }
-
-  for at, footing in @footings {
-    invariant every other: Footing {
-      clears(other, lowest_lifted)
-        == (clears(other, old lowest_lifted) or tops(other, @footings[..at]))
-    }
-
-    edit lowest = lowest_lifted.get_or_insert(footing.column, footing.level)
-    lowest = min(lowest, footing.level)
-  }
+fn Footing.lifts(self, other: Footing) -> Bool {
+  @group == other.group and (@group is :piece(_) or @level < other.level)
 }

@@ -41,6 +41,39 @@ test "breakbulk on two racks is lifted with either, and lifts what's over both" 
   ]
 }
 
+test "each part comes off at its own port, and lifts only the parts that are still aboard" {
+  input = message([
+    ("0010182", "A", "BB+YACHT"),
+    ("0010184", "C", "CN+TOP+22G1"),
+    ("0010282", "B", "BB+YACHT"),
+    ("0010382", "C", "BB+YACHT"),
+  ])
+  expect printed(input, "A,B,C") == [
+    """
+      A: 1 unit off, 3 restows
+        0010184 TOP for C
+        0010282 YACHT for B
+        0010382 YACHT for C
+      B: 1 unit off, 1 restow
+        0010382 YACHT for C
+      C: 2 units off, 0 restows
+      Staying aboard: 0 units
+      """,
+  ]
+}
+
+test "only placed breakbulk with a number is part of a piece" {
+  (position, first, second) = each(
+    ("AFT", "BB+YACHT", "BB+YACHT"),
+    ("0010182", "CN+RACK+22P1'EQA+BB+YACHT", "BB+YACHT"),
+    ("0010182", "BB+YACHT+22P1", "BB+YACHT"),
+    ("0010182", "TE+YACHT", "BB+YACHT"),
+    ("0010182", "BB+ ", "BB+ "),
+  )
+  input = message([(position, "A", first), ("0010282", "B", second)])
+  expect printed(input, each("A,B", "B,A"))[0].count(" off, 0 restows\n") == 2
+}
+
 test "untidy names and ports are shown as in the list, with no control character" {
   input =
     message([("0010182", "A\u{1B}", "CN+X+22G1"), ("010186", "b\u{7} ", "CN+Y\u{200E}\u{1B}+22G1")])

@@ -85,6 +85,29 @@ expect_exit 1 "$PROGRAM" --rotation GBFXT piled.edi
 expect_text out 'GBFXT: 50,000 units off, 50,000 restows'
 [ "$(grep -c 'stands on TSTU0000000 at 0020002$' out)" = 50000 ]
 
+# It's all breakbulk, in 50,000 pieces of two parts. One part of each lies on the piece before it, and
+# the other is a tier lower, under the next. So the first unit lifts them all, one after another.
+awk -v ORS="'\n" 'BEGIN {
+  print "UNB+UNOA:2+A+B+270106:0800+1"
+  print "UNH+1+BAPLIE:D:95B:UN:SMDG22"
+  for (i = 1; i <= 100000; i++) {
+    column = int(i / 2) % 50000
+    print sprintf("LOC+147+%03d%02d%02d::5", int(column / 100) * 2 + 1, column % 100, 82 + i % 2 * 2)
+    print "MEA+WT++KGM:1000"
+    print "LOC+11+P" i
+    print "EQD+BB+PIECE" int((i + 1) / 2)
+  }
+  print "UNT+400002+1"
+  print "UNZ+1+1"
+}' > chained.edi
+expect_exit 0 "$PROGRAM" --rotation P1 chained.edi
+expect_text out 'P1: 1 unit off, 99,999 restows'
+
+# With all of them in one piece, the pairs mustn't each be tried.
+sed 's/PIECE[0-9]*/PIECE/' chained.edi > joined.edi
+expect_exit 0 "$PROGRAM" --rotation P1 joined.edi
+expect_text out 'P1: 1 unit off, 99,999 restows'
+
 # Every weight is sent in tonnes, and the one error comes last.
 sed -e 's/KGM:1000/KGM:24/' -e 's/^UNT+300002/UNT+1/' large.edi > tonnes.edi
 expect_exit 1 "$PROGRAM" tonnes.edi

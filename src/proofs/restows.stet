@@ -1,16 +1,14 @@
-// Why one pass from the bottom up finds just the restows.
+// Why a search from the units that come off finds just the restows.
 part of restows
 
-spec fn is_higher(high: Footing, low: Footing) -> Bool {
-  high.column == low.column and high.level > low.level
+spec fn any_lifts(lifted: [Footing], others: [Footing]) -> Bool {
+  any footing in lifted, other in others { footing.lifts(other) }
 }
 
-spec fn tops(footing: Footing, others: [Footing]) -> Bool {
-  any other in others { is_higher(footing, other) }
-}
-
-spec fn covers(upper: [Footing], lower: [Footing]) -> Bool {
-  any footing in upper { tops(footing, lower) }
+spec fn is_in_piece(footing: Footing, container: Container) -> Bool {
+  is_part(container)
+    and footing.group is :piece(number)
+    and number.bytes == code_for(container.number)
 }
 
 spec fn are_footings(
@@ -21,8 +19,9 @@ spec fn are_footings(
   (every space: Cell {
     if occupancy.occupies(container, space) { footings.has(footing_in(space, container, clashes)) }
   })
+    and (not is_part(container) or any footing in footings { is_in_piece(footing, container) })
     and every footing in footings {
-      any space: Cell {
+      is_in_piece(footing, container) or any space: Cell {
         occupancy.occupies(container, space) and footing == footing_in(space, container, clashes)
       }
     }
@@ -35,57 +34,117 @@ spec fn are_clashes(clashes: Map<Cell, List<Size>>, containers: [Container]) -> 
     }
 }
 
-proof fn covers_is_above(
+proof fn footings_say_what_goes(
   containers: [Container],
   clashes: Map<Cell, List<Size>>,
-  upper: Int,
-  highs: [Footing],
-  lower: Int,
-  lows: [Footing],
+  lifted: Int,
+  footings: [Footing],
+  other: Int,
+  others: [Footing],
 ) {
-  require 0 <= upper < containers.size,
-    0 <= lower < containers.size,
+  require 0 <= lifted < containers.size,
+    0 <= other < containers.size,
     are_clashes(clashes, containers)
-  require are_footings(highs, containers[upper], clashes),
-    are_footings(lows, containers[lower], clashes)
+  require are_footings(footings, containers[lifted], clashes),
+    are_footings(others, containers[other], clashes)
 
-  claim covers(highs, lows) == is_above(containers, containers[upper], containers[lower])
+  claim any_lifts(footings, others) == goes_with(containers, containers[other], containers[lifted])
 }
 
-spec fn clears(footing: Footing, levels: Map<Column, Int>) -> Bool {
-  levels.get(footing.column) is some(lower) and lower < footing.level
+spec fn is_member(members: Map<Group, List<Size>>, group: Group, index: Int) -> Bool {
+  members.get(group) is some(indexes) and indexes.has(index)
 }
 
-spec fn has_heights(units: [Unit]) -> Bool {
-  every upper in 0..units.size, lower in 0..units.size {
-    if covers(units[upper].footings, units[lower].footings) {
-      units[upper].height > units[lower].height
-    }
+spec fn has_members(members: Map<Group, List<Size>>, units: [Unit]) -> Bool {
+  every index, unit in units, footing in unit.footings { is_member(members, footing.group, index) }
+}
+
+// Every unit that has to move when this footing is lifted is a restow.
+spec fn is_cleared(units: [Unit], call: Size, restows: [Size], footing: Footing) -> Bool {
+  every index, unit in units {
+    if unit.must_move(call, footing) { restows.has(index) }
   }
 }
 
-spec fn is_bottom_up(units: [Unit], order: [Size]) -> Bool {
-  (every index in order { index < units.size })
-    and (every index in 0..units.size { order.has(index) })
-    and every i in 0..order.size, j in 0..i {
-      order[j] != order[i] and units[order[j]].height <= units[order[i]].height
-    }
+spec fn is_closed(units: [Unit], call: Size, restows: [Size]) -> Bool {
+  every index, unit in units, footing in unit.footings {
+    if unit.off_at == call or restows.has(index) { is_cleared(units, call, restows, footing) }
+  }
 }
 
-spec fn is_lifted(units: [Unit], call: Size, restows: [Size], index: Int) -> Bool {
-  require 0 <= index < units.size
-
-  units[index].off_at == call or restows.has(index)
+spec fn is_needed(units: [Unit], call: Size, index: Size) -> Bool {
+  every restows: List<Size> {
+    if is_closed(units, call, restows) { restows.has(index) }
+  }
 }
 
-spec fn must_move(units: [Unit], call: Size, restows: [Size], upper: Int) -> Bool {
-  require 0 <= upper < units.size
-
-  units[upper].stays_after(call) and any lower in 0..units.size {
-    is_lifted(units, call, restows, lower) and covers(units[upper].footings, units[lower].footings)
+spec fn has_to_rise(units: [Unit], call: Size, footing: Footing) -> Bool {
+  every restows: List<Size> {
+    if is_closed(units, call, restows) { is_cleared(units, call, restows, footing) }
   }
 }
 
 spec fn are_restows(units: [Unit], call: Size, restows: [Size]) -> Bool {
-  every index in 0..units.size { restows.has(index) == must_move(units, call, restows, index) }
+  is_closed(units, call, restows) and every index in restows { is_needed(units, call, index) }
+}
+
+spec fn Search.is_sound(self, units: [Unit], call: Size) -> Bool {
+  (every index: Size {
+    if @restows.has(index) { is_needed(units, call, index) }
+  })
+    and (every footing in @lifted { has_to_rise(units, call, footing) })
+    and every index, unit in units, footing in unit.footings {
+      if unit.off_at == call or @restows.has(index) { @lifted.has(footing) }
+    }
+}
+
+spec fn Search.has_cleared(self, units: [Unit], call: Size, footing: Footing) -> Bool {
+  every index, unit in units {
+    if unit.must_move(call, footing) { @restows.has(index) }
+  }
+}
+
+spec fn Search.extends(self, earlier: Search) -> Bool {
+  earlier.lifted.is_prefix_of(@lifted) and every index: Size {
+    if earlier.restows.has(index) { @restows.has(index) }
+  }
+}
+
+spec fn stand_for(units: [Unit], containers: [Container], off_at: [Size?]) -> Bool {
+  units.size == containers.size
+    and off_at == units.map(unit => unit.off_at)
+    and every lifted in 0..units.size, other in 0..units.size {
+      any_lifts(units[lifted].footings, units[other].footings)
+        == goes_with(containers, containers[other], containers[lifted])
+    }
+}
+
+proof fn closed_is_enough(
+  containers: [Container],
+  off_at: [Size?],
+  units: [Unit],
+  call: Size,
+  restows: [Size],
+) {
+  require stand_for(units, containers, off_at)
+  claim is_closed(units, call, restows) == are_enough(containers, off_at, call, restows)
+}
+
+proof fn units_stand_for_containers(
+  containers: [Container],
+  off_at: [Size?],
+  units: [Unit],
+  call: Size,
+  restows: [Size],
+) {
+  require stand_for(units, containers, off_at), are_restows(units, call, restows)
+  claim are_enough(containers, off_at, call, restows)
+    and are_needed(containers, off_at, call, restows)
+
+  closed_is_enough(containers, off_at, units, call, restows)
+  prove every others: List<Size> {
+    is_closed(units, call, others) == are_enough(containers, off_at, call, others)
+  } by {
+    closed_is_enough(containers, off_at, units, call, others)
+  }
 }
