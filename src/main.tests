@@ -816,3 +816,45 @@ test "a yacht on two racks is restowed whole, with what's above it" with scenari
       == CommandResult { exit_code: 0, stdout }
   })
 }
+
+test "a trailer of unknown length gets a warning, and breakbulk gets none" with scenarios {
+  input = message([
+    ("0030182", "GBFXT", "TE+TRAILER1+H2G1"),
+    ("0050182", "GBFXT", "CN+TSTU0000014+22G1"),
+    ("0030282", "GBFXT", "TE+TRAILER2"),
+    ("0050282", "GBFXT", "BB+CRATE1"),
+  ])
+  stdout = """
+    Message 1: vessel ORION, voyage 7E, from NLRTM to GBFXT
+
+    Bays are seen from astern, with port on the left. Cells show tonnes.
+    [12] 20 ft   <12> 30 ft or more, in both its bays   ?12? length in doubt   XXXX clash
+
+    Bay 003
+          02   01
+      82 ?12? ?12?
+    deck =========
+
+    Bay 005
+          02   01
+      82 ?12? [12]
+    deck =========
+
+    Position  Container    Type  Length      kg  From   To     Note
+    0030182   TRAILER1     H2G1    ? ft  12,000  NLRTM  GBFXT  kind TE
+    0030282   TRAILER2     -       ? ft  12,000  NLRTM  GBFXT  kind TE
+    0050182   TSTU0000014  22G1   20 ft  12,000  NLRTM  GBFXT
+    0050282   CRATE1       -       ? ft  12,000  NLRTM  GBFXT  kind BB
+
+    4 units listed, 0 not placed. Known weights total 48,000 kg.
+    Segments not read: BGM (1)
+
+    warning: segment 11: TRAILER1 has size-type "H2G1", whose length isn't known
+    warning: segment 21: TRAILER2 has size-type "", whose length isn't known
+    VALID: 0 errors, 2 warnings
+
+    """
+  with_tool(() => {
+    expect run_command("", input: input) == CommandResult { exit_code: 0, stdout }
+  })
+}
