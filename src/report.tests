@@ -606,6 +606,12 @@ fn Aboard.is_rack(self) -> Bool {
 
 fn Aboard.is_cargo(self) -> Bool { @unit.kind.shown == "BB" and @unit.size_type == :absent }
 
+fn Aboard.length_warning(self) -> Text? {
+  if @unit.size_type.feet is not none or @unit.is_attached or @is_cargo() { return none }
+  code = @unit.size_type.code
+  "warning: segment {@segment}: {@name} has size-type \"{code}\", whose length isn't known"
+}
+
 // How it's drawn in a space that holds these weights.
 fn Aboard.mark(self, known: [Int]) -> Text {
   tonnes = if known.is_empty() { "--" } else if known.sum() > 99 { "++" } else { "{known.sum()}" }
@@ -729,6 +735,9 @@ fn expect_report(messages: [Groups]) {
   others = errors.filter(line => not line.contains(": clash in "))
   expect others.map(line => line.trim_prefix("error: segment ").cut(':').0.to_int())
     == draft.faults.map(segment => some(segment))
+
+  expect report.text.lines().filter(line => line.contains(" whose length ")).map(line => copy line)
+    == plans.flat_map(aboard => aboard.filter_map(one => one.length_warning()))
 
   count = clashes.size + draft.faults.size
   verdict = if count == 0 { "VALID" } else { "INVALID" }
