@@ -117,8 +117,9 @@ There are two limits:
   oversize cargo.** Any other tag is an error, including UNG and UNE.
 - Whether the heading's segments are present, their order, and the order within a position's group.
 - Lengths other than 20, 30, 40, 45, 48, 49 and 53 ft (size-types that begin with 2, 3, 4, L or 9, M,
-  N and P) get a warning, and are placed by their bay alone. Ro-Ro positions, which have eight digits,
-  are errors.
+  N and P). Such an EQD, or one with no size-type, is placed by its bay alone. It gets a warning
+  whatever its kind, unless it's breakbulk. An EQA gets none.
+- Ro-Ro positions, which have eight digits, are errors.
 - Heights, so two half-height containers in one cell are a clash.
 - Stack weights and stability. Without `--stacks` or `--rotation`, what a container stands on.
 - A DOS end-of-file mark, or a second byte-order mark, is an error. So joining two sound files that

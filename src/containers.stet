@@ -94,7 +94,7 @@ pub fn check(containers: [Container], edit findings: Findings) {
 
 fn Container.check_length(self, edit findings: Findings) {
   length = @length()
-  if length == :unknown and @kind == "CN" {
+  if length == :unknown and not @is_breakbulk() {
     findings.warning(@segment, "{@name()} has size-type \"{@size_type}\", whose length isn't known")
   }
 
