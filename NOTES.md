@@ -21,6 +21,7 @@
     shown.
 14. At each call, a piece of breakbulk that's aboard is lifted whole or not at all. A part that's
     lifted for that reason isn't a needless restow.
+15. The counts under `Staying aboard` add up to its number, with each port once.
 
 ## Other rules
 - Line breaks are ignored everywhere, even after a release character or inside UNA, unless UNA makes
@@ -65,6 +66,7 @@
 - An EQA of kind BB is no part of a piece of breakbulk, whatever its number.
 - A port in the rotation is empty if it's blank, so `--rotation ""` and `--rotation "GBFXT, "` exit 2.
   Ports lose only the plain space, and every letter is made a capital, not just a to z.
+- Under `Staying aboard`, units whose port is missing, blank or sent as `-` share the line for `-`.
 - Every message starts from the rotation's first call, whatever its heading says.
 - A clash is an error like any other when `--max-findings` chooses its N. One that isn't chosen is
   printed as well, in its usual place, and isn't counted as not shown.
