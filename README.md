@@ -81,6 +81,8 @@ paragraph after each plan's totals:
     SGSIN: 2 units off, 1 restow
       0150182 TSTU0000040 for -
     Staying aboard: 2 units
+      1 unit for CNSHA
+      1 unit for -
 
 - Ports are compared without spaces or case, and an empty one in the rotation exits with 2. A unit
   comes off at the first call at its discharge port (LOC+11), or else stays aboard.
@@ -92,9 +94,13 @@ paragraph after each plan's totals:
   the racks under them. Each part is listed and counted as a unit, and comes off at its own port.
 - A lifted unit that doesn't come off is a restow, and goes back where it was. Restows aren't
   findings. Attached and unplaced units are counted, but are never restows.
+- The units that stay aboard are counted by discharge port, in the order of the first sent for each.
+  Those ports are shown without spaces and in capitals, with `-` for none. These lines aren't findings.
 
-There are two limits:
+There are three limits:
 
+- **A misspelt port, in the plan or the rotation, is no error, and can hide restows.** Its units never
+  come off, so look for them under `Staying aboard`.
 - **The hull's floor is unknown, so a whole stack that floats passes.**
 - **Hatch covers are unknown, so opening one may take more restows than are listed.**
 
@@ -158,6 +164,7 @@ Several rules rely on these jobs, which are only tested:
 | Nothing left in place is above a lifted unit, and no restow is needless or listed twice | At each call, the restows are the fewest units that leave nothing in place above a lifted unit or in one piece with it. Each is found once | Ordering and printing the restows |
 | A piece of breakbulk is lifted whole or not at all | At each call, if one part that's aboard comes off or is a restow, then each of the others does or is | Telling which units can be parts: placed breakbulk with a number |
 | Every unit is counted once | Each unit is counted at the first call at its port, or else as staying aboard. The counts add up to all of the units | Printing the counts |
+| The counts under `Staying aboard` add up to its number, with each port once | There's one count for each port, which is of just the units that stay and are for that port. They add up to the number staying | How a port is spelled, and the order. Printing the counts |
 | `--stacks` and `--rotation` never remove a finding, or change a diagram or the list | With any options, the report has every diagram, list and clash that it has without them. It has every other finding too, unless `--max-findings` is given | Their order, and that nothing else in the report changes |
 | Every finding is printed once or counted as not shown | Without `--max-findings`, all are printed. With it, each is printed or left out, never both, and there's a `Not shown` line if any is left out. At least N are printed if there are that many, and at most N that aren't clashes. No warning is printed while an error is left out | Just which are chosen, and their order |
 | `--max-findings` never changes the verdict or the exit code | The verdict is the same with any N as with none, and ends the report. The exit code follows it, as above | That all before the findings is unchanged |

@@ -234,6 +234,8 @@ test "lifting a forty-footer lifts what's over both its ends, even on deck" with
     SGSIN: 2 units off, 1 restow
       0150182 TSTU0000040 for -
     Staying aboard: 2 units
+      1 unit for CNSHA
+      1 unit for -
 
     VALID: 0 errors, 0 warnings
 
@@ -335,6 +337,7 @@ test "ports are compared without spaces or case, and a second call takes nothing
       0010186 TSTU0000035 for CNSHA
     GBFXT: 0 units off, 0 restows
     Staying aboard: 1 unit
+      1 unit for CNSHA
 
     error: segment 22: position "AFT" isn't a bay, row and tier (BBBRRTT)
     INVALID: 1 error, 0 warnings
@@ -856,5 +859,51 @@ test "a trailer of unknown length gets a warning, and breakbulk gets none" with 
     """
   with_tool(() => {
     expect run_command("", input: input) == CommandResult { exit_code: 0, stdout }
+  })
+}
+
+test "the ports of the units that stay are named, so a misspelt one shows" with scenarios {
+  input = message([
+    ("0010182", "GBFTX", "CN+TSTU0000014+22G1"),
+    ("0010184", "SGSIN", "CN+TSTU0000020+22G1"),
+    ("0010282", "", "CN+TSTU0000035+22G1"),
+    ("0010382", "cn sha", "CN+TSTU0000040+22G1"),
+    ("0010482", "CNSHA", "CN+TSTU0000056+22G1"),
+  ])
+  stdout = """
+    Message 1: vessel ORION, voyage 7E, from NLRTM to GBFXT
+
+    Bays are seen from astern, with port on the left. Cells show tonnes.
+    [12] 20 ft   <12> 30 ft or more, in both its bays   ?12? length in doubt   XXXX clash
+
+    Bay 001
+          04   02   01   03
+      84   .    .  [12]   .
+      82 [12] [12] [12] [12]
+    deck ===================
+
+    Position  Container    Type  Length      kg  From   To      Note
+    0010182   TSTU0000014  22G1   20 ft  12,000  NLRTM  GBFTX
+    0010184   TSTU0000020  22G1   20 ft  12,000  NLRTM  SGSIN
+    0010282   TSTU0000035  22G1   20 ft  12,000  NLRTM  -
+    0010382   TSTU0000040  22G1   20 ft  12,000  NLRTM  cn sha
+    0010482   TSTU0000056  22G1   20 ft  12,000  NLRTM  CNSHA
+
+    5 units listed, 0 not placed. Known weights total 60,000 kg.
+    Segments not read: BGM (1)
+
+    GBFXT: 0 units off, 0 restows
+    SGSIN: 1 unit off, 0 restows
+    Staying aboard: 4 units
+      1 unit for GBFTX
+      1 unit for -
+      2 units for CNSHA
+
+    VALID: 0 errors, 0 warnings
+
+    """
+  with_tool(() => {
+    expect run_command("--rotation GBFXT,SGSIN", input: input)
+      == CommandResult { exit_code: 0, stdout }
   })
 }

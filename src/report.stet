@@ -353,6 +353,10 @@ fn port_calls(listed: [Container], rotation: Rotation) -> Text {
   }
 
   lines.push("Staying aboard: {voyage.units_staying.with_noun("unit")}")
+  for label, count in rotation.staying_by_port(listed) {
+    lines.push("  {count.with_noun("unit")} for {replace_control_chars(label)}")
+  }
+
   lines.join("\n")
 }
 

@@ -133,6 +133,22 @@ pub fn follow(containers: [Container], rotation: Rotation) -> Voyage {
   Voyage { calls, units_staying: units.count(unit => unit.off_at is none) }
 }
 
+// The report follows the units in the list's order, but counts their ports in the order sent.
+pub proof fn staying_counts_add_up(sent: [Container], ordered: [Container], rotation: Rotation) {
+  require is_permutation(sent, ordered)
+
+  claim if follow(ordered, rotation) returns voyage {
+    if rotation.staying_by_port(sent) returns counts {
+      counts.values().sum() == voyage.units_staying
+    }
+  }
+
+  prove sent.count(unit => rotation.first_call_at(unit.discharge_port) is none)
+    == ordered.count(unit => rotation.first_call_at(unit.discharge_port) is none)
+  prove ordered.map(unit => rotation.first_call_at(unit.discharge_port)).count(off => off is none)
+    == ordered.count(unit => rotation.first_call_at(unit.discharge_port) is none)
+}
+
 fn as_units(containers: [Container], rotation: Rotation) -> List<Unit> {
   claim result.size == containers.size
   claim result.map(unit => unit.off_at)

@@ -14,7 +14,8 @@ test "each message counts its own units, even if they're attached or unplaced, o
   second = message([("0010184", "", "CN+X+22G1"), ("0010186", "C", "CN+Y+22G1")])
   expect printed(first + second + message([]), "A,B") == [
     "A: 2 units off, 0 restows\nB: 1 unit off, 0 restows\nStaying aboard: 0 units",
-    "A: 0 units off, 0 restows\nB: 0 units off, 0 restows\nStaying aboard: 2 units",
+    "A: 0 units off, 0 restows\nB: 0 units off, 0 restows\nStaying aboard: 2 units"
+      + "\n  1 unit for -\n  1 unit for C",
     "A: 0 units off, 0 restows\nB: 0 units off, 0 restows\nStaying aboard: 0 units",
   ]
 }
@@ -25,8 +26,9 @@ test "breakbulk isn't above a rack in a clash, even after the third unit has com
     ("0010182", "B", "CN+RACK+22P1"),
     ("0010182", "", "BB+CRANE"),
   ])
-  expect printed(input, "A,B")
-    == ["A: 1 unit off, 0 restows\nB: 1 unit off, 0 restows\nStaying aboard: 1 unit"]
+  expect printed(input, "A,B") == [
+    "A: 1 unit off, 0 restows\nB: 1 unit off, 0 restows\nStaying aboard: 1 unit\n  1 unit for -",
+  ]
 }
 
 test "breakbulk on two racks is lifted with either, and lifts what's over both" {
@@ -37,7 +39,14 @@ test "breakbulk on two racks is lifted with either, and lifts what's over both" 
     ("0010182", "A", "CN+FORE+22P1"),
   ])
   expect printed(input, "A") == [
-    "A: 1 unit off, 2 restows\n  0020182 CRANE for B\n  0030184 TOP for -\nStaying aboard: 3 units",
+    """
+      A: 1 unit off, 2 restows
+        0020182 CRANE for B
+        0030184 TOP for -
+      Staying aboard: 3 units
+        1 unit for -
+        2 units for B
+      """,
   ]
 }
 
@@ -74,11 +83,20 @@ test "only placed breakbulk with a number is part of a piece" {
   expect printed(input, each("A,B", "B,A"))[0].count(" off, 0 restows\n") == 2
 }
 
+test "the ports of those that stay are grouped as they're compared, in the order that they're sent" {
+  ports = ["malmö", "\t", "MAL MÖ", "", " ", "-"]
+  positions = ["AFT", "0090182", "0070182", "0050182", "0030182", "0010182"]
+  input = message(List.filled_by(6, at => (positions[at], ports[at], "CN+X+22G1")))
+  expect printed(input, "A")
+    == ["A: 0 units off, 0 restows\nStaying aboard: 6 units\n  2 units for MALMÖ\n  4 units for -"]
+}
+
 test "untidy names and ports are shown as in the list, with no control character" {
   input =
     message([("0010182", "A\u{1B}", "CN+X+22G1"), ("010186", "b\u{7} ", "CN+Y\u{200E}\u{1B}+22G1")])
   expect printed(input, "a\u{1B}") == [
-    "A\u{FFFD}: 1 unit off, 1 restow\n  0010186 Y\u{FFFD} for b\u{FFFD}\nStaying aboard: 1 unit",
+    "A\u{FFFD}: 1 unit off, 1 restow\n  0010186 Y\u{FFFD} for b\u{FFFD}\nStaying aboard: 1 unit"
+      + "\n  1 unit for B\u{FFFD}",
   ]
   text = report.build(input, Extras { stacks: true }).text
   expect text.contains("\n0010186   Y\u{FFFD} ") and text.contains("NLRTM  b\u{FFFD}\n")
@@ -136,7 +154,14 @@ fn modeled_paragraph(load: [samples.Unit], ports: [Port]) -> Text {
     }
   }
 
-  text + "Staying aboard: {counted(aboard)}"
+  text += "Staying aboard: {counted(aboard)}"
+  for code in Set.of(
+    load.filter(unit => aboard.has(unit)).map(unit => copy (unit.to?.code else "-"))
+  ) {
+    text += "\n  {counted(aboard.filter(unit => (unit.to?.code else "-") == code))} for {code}"
+  }
+
+  text
 }
 
 fn counted(units: [samples.Unit]) -> Text {

@@ -1,5 +1,6 @@
 // The ports that the ship calls at, and which call each unit comes off at.
 import unicode
+import ./containers { Container }
 
 // The ports are in calling order, in capitals and without spaces. One may be called at twice.
 pub type Rotation { pub readonly ports: List<Text> }
@@ -18,6 +19,42 @@ pub fn Rotation.first_call_at(self, written: Str) -> Size? {
   }
 
   @ports.find(port_code(written))
+}
+
+// Counts the units that no call takes off, by their ports, in the order that those first appear.
+pub fn Rotation.staying_by_port(self, containers: [Container]) -> Map<Text, Int> {
+  claim result.values().sum()
+    == containers.count(container => @first_call_at(container.discharge_port) is none)
+  claim every label: Text {
+    (result.get(label) else 0) == @staying_for(label, containers)
+  }
+
+  var counts = Map<Text, Int>()
+  for at, container in containers {
+    invariant every label: Text {
+      (counts.get(label) else 0) == @staying_for(label, containers[..at])
+    }
+
+    invariant counts.values().sum()
+      == containers[..at].count(done => @first_call_at(done.discharge_port) is none)
+
+    if @first_call_at(container.discharge_port) is none {
+      counts.get_or_insert(port_label(container.discharge_port), 0) += 1
+    }
+  }
+
+  counts
+}
+
+spec fn Rotation.staying_for(self, label: Text, containers: [Container]) -> Int {
+  containers.count(
+    container => @first_call_at(container.discharge_port) is none
+      and port_label(container.discharge_port) == label
+  )
+}
+
+fn port_label(written: Str) -> Text {
+  if written.is_blank() { "-" } else { port_code(written) }
 }
 
 fn port_code(written: Str) -> Text { unicode.upper(written.replace(" ", "")) }

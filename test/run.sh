@@ -76,7 +76,8 @@ sed "s/^LOC+147+.....02::5'/&LOC+11+GBFXT'/; s/^UNT+300002/UNT+304010/" large.ed
 expect_exit 0 "$PROGRAM" --rotation GBFXT,SGSIN buried.edi
 expect_text out 'GBFXT: 4,008 units off, 95,992 restows'
 expect_text out 'Staying aboard: 95,992 units'
-[ "$(grep -c ' for -$' out)" = 95992 ]
+expect_text out '  95,992 units for -'
+[ "$(grep -c 'TSTU[0-9]* for -$' out)" = 95992 ]
 
 # Half are forty-footers in one cell, and half stand on them. The pairs mustn't each be tried.
 message 100000 2 | sed -e "s/0010002::5'/0020002::5'LOC+11+GBFXT'/" -e 's/0010102::5/0010004::5/' \
@@ -102,6 +103,7 @@ awk -v ORS="'\n" 'BEGIN {
 }' > chained.edi
 expect_exit 0 "$PROGRAM" --rotation P1 chained.edi
 expect_text out 'P1: 1 unit off, 99,999 restows'
+[ "$(grep -c '^  1 unit for P' out)" = 99999 ]
 
 # With all of them in one piece, the pairs mustn't each be tried.
 sed 's/PIECE[0-9]*/PIECE/' chained.edi > joined.edi
