@@ -142,11 +142,6 @@ pub proof fn staying_counts_add_up(sent: [Container], ordered: [Container], rota
       counts.values().sum() == voyage.units_staying
     }
   }
-
-  prove sent.count(unit => rotation.first_call_at(unit.discharge_port) is none)
-    == ordered.count(unit => rotation.first_call_at(unit.discharge_port) is none)
-  prove ordered.map(unit => rotation.first_call_at(unit.discharge_port)).count(off => off is none)
-    == ordered.count(unit => rotation.first_call_at(unit.discharge_port) is none)
 }
 
 fn as_units(containers: [Container], rotation: Rotation) -> List<Unit> {
@@ -263,7 +258,6 @@ fn Search.new(units: [Unit], call: Size) -> Search {
 
   var search = Search {}
   for at, unit in units {
-    invariant search.restows.is_empty()
     invariant every done in units[..at], footing in done.footings {
       if done.off_at == call { search.lifted.has(footing) }
     }
@@ -297,13 +291,8 @@ fn Search.lift_neighbors(
     }
 
     if units[index].must_move(call, footing) and not @restows.has(index) {
-      spec before = self
-      prove is_needed(units, call, index)
       @restows.add(index)
       @lifted.extend(units[index].footings)
-      prove every other: Footing {
-        @lifted.has(other) == (before.lifted.has(other) or units[index].footings.has(other))
-      }
     }
   }
 }

@@ -119,17 +119,6 @@ spec fn stand_for(units: [Unit], containers: [Container], off_at: [Size?]) -> Bo
     }
 }
 
-proof fn closed_is_enough(
-  containers: [Container],
-  off_at: [Size?],
-  units: [Unit],
-  call: Size,
-  restows: [Size],
-) {
-  require stand_for(units, containers, off_at)
-  claim is_closed(units, call, restows) == are_enough(containers, off_at, call, restows)
-}
-
 proof fn units_stand_for_containers(
   containers: [Container],
   off_at: [Size?],
@@ -140,11 +129,4 @@ proof fn units_stand_for_containers(
   require stand_for(units, containers, off_at), are_restows(units, call, restows)
   claim are_enough(containers, off_at, call, restows)
     and are_needed(containers, off_at, call, restows)
-
-  closed_is_enough(containers, off_at, units, call, restows)
-  prove every others: List<Size> {
-    is_closed(units, call, others) == are_enough(containers, off_at, call, others)
-  } by {
-    closed_is_enough(containers, off_at, units, call, others)
-  }
 }
