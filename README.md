@@ -33,7 +33,8 @@ it claims its own bay and the odd bay on each side.
 A space that holds exactly one flat rack, and otherwise only breakbulk, is no clash. It's drawn as
 that rack, with the sum of the known weights in the space, and each keeps its own row in the list.
 Breakbulk is an EQD of kind BB with a blank size-type. A flat rack is an EQD of kind CN whose
-size-type has P or 6 as its third character.
+size-type has P or 6 as its third character. Kinds and size-types are read and shown without plain
+spaces, and with a to z as capitals, so `42p3` is a flat rack too.
 
 It carries on after every error, and prints the findings last. Segments count from 1, not counting
 UNA. A container with no readable position is listed as `NOT PLACED`, and can't be checked for clashes.
@@ -138,9 +139,9 @@ There are three limits:
 The proofs cover any run that finishes. That no input causes a crash is only tested, on damaged
 messages.
 
-In these rules, "30 ft or more" means a size-type that begins with 3, 4, 9, L, M, N or P. **Any other
-long container, such as a 43-ft `H2G1`, gets a warning and isn't treated as long.** A unit claims a
-space only if its position can be read and it isn't attached.
+In these rules, "30 ft or more" means a size-type that begins with 3, 4, 9, L, M, N or P once it's
+read. **Any other long container, such as a 43-ft `H2G1`, gets a warning and isn't treated as long.**
+A unit claims a space only if its position can be read and it isn't attached.
 
 Several rules rely on these jobs, which are only tested:
 
@@ -152,12 +153,12 @@ Several rules rely on these jobs, which are only tested:
 | Rule | What's proved | What else is only tested |
 |-|-|-|
 | An escaped delimiter never splits a field | Whole segments read back with exactly the fields that were sent, in UTF-8 or Latin-1. That holds for any number of interchanges, each with its own UNA or none, with blanks between segments, a byte-order mark first and line breaks anywhere | Input with a bad UNA, or one that has no release character or makes a blank or line break a delimiter. Input whose last segment is cut short, or that escapes a character needlessly |
-| A container is read as it was sent | Each EQD or EQA becomes exactly one container in its own message's plan, with its number, kind, size-type and the latest position. Only an EQA is attached | Weights, ports and the heading |
+| A container is read as it was sent | Each EQD or EQA becomes exactly one container in its own message's plan, with its number, kind, size-type and the latest position. The kind and size-type lose their plain spaces, and have a to z as capitals. Only an EQA is attached | Weights, ports and the heading |
 | A container of 30 ft or more beside a twenty-footer is always reported, naming both | If one message has such a pair, one error line names both, and the verdict is INVALID. That includes a long container in an odd bay, with the twenty-footer in the next odd bay. It holds whatever else is in the space, and with any `--max-findings` | |
 | Breakbulk on one flat rack is the only way to share a space | Any two units that share a space in another way get an error that names both, with any `--max-findings` | |
 | There are no false clashes | The check for clashes gives one error for each space that's shared in another way, and no others | That the error names no other unit, and that no other check reports a clash |
 | No container drops out | Exactly one row is made for each container, with its name. Each plan's list is printed | That those rows all reach the list. The other columns |
-| A message that's cut short or has an error never passes | It's an error unless the last segment is UNZ, and each UNH has a UNT with the right count. The verdict is VALID just when no error was found. The exit code is 0 for VALID and 1 for INVALID, or else 3 | Finding the errors that no rule here names: input that ends inside a segment, a bad or misplaced UNA, references, headers, missing positions, missing or unreadable weights, duplicates and wrong lengths. Every warning. That a sound message gets no error. That 3 is only for a failed write |
+| A message that's cut short or has an error never passes | It's an error unless the last segment is UNZ, and each UNH has a UNT with the right count. The verdict is VALID just when no error was found. The exit code is 0 for VALID and 1 for INVALID, or else 3 | Finding the errors that no rule here names: input that ends inside a segment, a terminator that seems to be missing, a bad or misplaced UNA, references, headers, missing positions, missing or unreadable weights, duplicates and wrong lengths. Every warning. That a sound message gets no error. That 3 is only for a failed write |
 | A valid plan's positions all have seven digits | If any LOC+147 gives anything else, the verdict is INVALID | |
 | A container is drawn where it's stowed | Which containers are in each space | All of the drawing |
 | With `--stacks` or `--rotation`, a unit over a gap or a twenty-footer on a longer unit never passes | Either one makes the verdict INVALID, and nothing else in the stack check does. A gap needs something lower in the same stack, so a whole stack that floats passes. Breakbulk may be over a gap | How many findings there are, their order, and which units they name. The warning for a step in the hull |
@@ -172,6 +173,8 @@ Several rules rely on these jobs, which are only tested:
 The printed list, diagrams, clashes, errors and verdict are compared with a plain model. It generates
 up to three messages, with every length, several kinds, wrong bays, shared positions, loaded flat
 racks, and attached and unplaced equipment. The stack findings, the restows and `--max-findings` each
-have a plain model too. The built program is run on 100,000 containers.
+have a plain model too. Other tests lose any of the terminators, and check that spaces and small
+letters in kinds and size-types change nothing in a report. The built program is run on 100,000
+containers.
 
 `stet prove --list-claims` prints the claims themselves. Their longer proofs are in src/proofs/.
