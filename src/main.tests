@@ -1,6 +1,6 @@
 // These tests run the real main on a simulated machine.
 import server/scenarios { CommandResult, run_command, start_command }
-import ./samples { message }
+import ./samples { message, stow }
 
 const valid: Str = embed "../examples/valid.edi"
 const clash: Str = embed "../examples/clash.edi"
@@ -47,13 +47,13 @@ test "a reader that goes away doesn't change the verdict" with scenarios {
 
 test "a container in mid-air is only reported with --stacks" with scenarios {
   input = message([
-    ("0140182", "GBFXT", "CN+TSTU0000014+42G1"),
-    ("0140186", "GBFXT", "CN+TSTU0000020+42G1"),
-    ("0140188", "GBFXT", "CN+TSTU0000035+42G1"),
-    ("0130204", "GBFXT", "CN+TSTU0000040+22G1"),
-    ("0140206", "GBFXT", "CN+TSTU0000056+42G1"),
-    ("0140284", "GBFXT", "CN+TSTU0000061+42G1"),
-    ("0140288", "GBFXT", "BB+NLRTM00001"),
+    stow("0140182", "GBFXT", "CN+TSTU0000014+42G1"),
+    stow("0140186", "GBFXT", "CN+TSTU0000020+42G1"),
+    stow("0140188", "GBFXT", "CN+TSTU0000035+42G1"),
+    stow("0130204", "GBFXT", "CN+TSTU0000040+22G1"),
+    stow("0140206", "GBFXT", "CN+TSTU0000056+42G1"),
+    stow("0140284", "GBFXT", "CN+TSTU0000061+42G1"),
+    stow("0140288", "GBFXT", "BB+NLRTM00001"),
   ])
   plan = """
     Message 1: vessel ORION, voyage 7E, from NLRTM to GBFXT
@@ -111,14 +111,14 @@ test "a container in mid-air is only reported with --stacks" with scenarios {
 test "a twenty-footer on a longer unit is an error, unless the deck is between them"
     with scenarios {
   input = message([
-    ("0130184", "GBFXT", "CN+TSTU0000014+22G1"),
-    ("0140182", "GBFXT", "CN+TSTU0000020+L5G1"),
-    ("0140186", "GBFXT", "CN+TSTU0000035+42G1"),
-    ("0130282", "GBFXT", "CN+TSTU0000040+22G1"),
-    ("0150282", "GBFXT", "CN+TSTU0000056+22G1"),
-    ("0140284", "GBFXT", "CN+TSTU0000061+42G1"),
-    ("0140368", "GBFXT", "CN+TSTU0000077+42G1"),
-    ("0130370", "GBFXT", "CN+TSTU0000082+22G1"),
+    stow("0130184", "GBFXT", "CN+TSTU0000014+22G1"),
+    stow("0140182", "GBFXT", "CN+TSTU0000020+L5G1"),
+    stow("0140186", "GBFXT", "CN+TSTU0000035+42G1"),
+    stow("0130282", "GBFXT", "CN+TSTU0000040+22G1"),
+    stow("0150282", "GBFXT", "CN+TSTU0000056+22G1"),
+    stow("0140284", "GBFXT", "CN+TSTU0000061+42G1"),
+    stow("0140368", "GBFXT", "CN+TSTU0000077+42G1"),
+    stow("0130370", "GBFXT", "CN+TSTU0000082+22G1"),
   ])
   stdout = """
     Message 1: vessel ORION, voyage 7E, from NLRTM to GBFXT
@@ -178,7 +178,7 @@ test "a twenty-footer on a longer unit is an error, unless the deck is between t
 }
 
 test "a rotation with an empty port exits with 2" with scenarios {
-  input = message([("0010182", "GBFXT", "CN+TSTU0000014+22G1")])
+  input = message([stow("0010182", "GBFXT", "CN+TSTU0000014+22G1")])
   with_tool(() => {
     for ports in ["GBFXT,,SGSIN", "''", "'GBFXT, '"] {
       refused = run_command("--rotation {ports}", input: input)
@@ -190,12 +190,12 @@ test "a rotation with an empty port exits with 2" with scenarios {
 
 test "lifting a forty-footer lifts what's over both its ends, even on deck" with scenarios {
   input = message([
-    ("0130102", "GBFXT", "CN+TSTU0000014+22G1"),
-    ("0150102", "CNSHA", "CN+TSTU0000020+22G1"),
-    ("0140104", "SGSIN", "CN+TSTU0000035+42G1"),
-    ("0150182", "", "CN+TSTU0000040+22G1"),
-    ("0130182", "GBFXT", "CN+TSTU0000056+22G1"),
-    ("0140282", "SGSIN", "CN+TSTU0000061+42G1"),
+    stow("0130102", "GBFXT", "CN+TSTU0000014+22G1"),
+    stow("0150102", "CNSHA", "CN+TSTU0000020+22G1"),
+    stow("0140104", "SGSIN", "CN+TSTU0000035+42G1"),
+    stow("0150182", "", "CN+TSTU0000040+22G1"),
+    stow("0130182", "GBFXT", "CN+TSTU0000056+22G1"),
+    stow("0140282", "SGSIN", "CN+TSTU0000061+42G1"),
   ])
   stdout = """
     Message 1: vessel ORION, voyage 7E, from NLRTM to GBFXT
@@ -248,12 +248,12 @@ test "lifting a forty-footer lifts what's over both its ends, even on deck" with
 
 test "breakbulk is above its flat rack, and attached equipment is never a restow" with scenarios {
   input = message([
-    ("0140182", "SGSIN", "BB+NLRTM00001"),
-    ("0140182", "GBFXT", "CN+TSTU0000014+42P3"),
-    ("0140282", "SGSIN", "CN+TSTU0000020+42P3"),
-    ("0140282", "GBFXT", "BB+NLRTM00002"),
-    ("0140382", "GBFXT", "CN+TSTU0000035+42G1"),
-    ("0140384", "SGSIN", "CN+TSTU0000040+42P3'EQA+CN+TSTU0000056"),
+    stow("0140182", "SGSIN", "BB+NLRTM00001"),
+    stow("0140182", "GBFXT", "CN+TSTU0000014+42P3"),
+    stow("0140282", "SGSIN", "CN+TSTU0000020+42P3"),
+    stow("0140282", "GBFXT", "BB+NLRTM00002"),
+    stow("0140382", "GBFXT", "CN+TSTU0000035+42G1"),
+    stow("0140384", "SGSIN", "CN+TSTU0000040+42P3'EQA+CN+TSTU0000056"),
   ])
   stdout = """
     Message 1: vessel ORION, voyage 7E, from NLRTM to GBFXT
@@ -303,10 +303,10 @@ test "breakbulk is above its flat rack, and attached equipment is never a restow
 test "ports are compared without spaces or case, and a second call takes nothing off"
     with scenarios {
   input = message([
-    ("0010182", "gb fxt", "CN+TSTU0000014+22G1"),
-    ("0010184", "sgsin", "CN+TSTU0000020+22G1"),
-    ("0010186", "CNSHA", "CN+TSTU0000035+22G1"),
-    ("AFT", "GBFXT", "CN+TSTU0000040+22G1"),
+    stow("0010182", "gb fxt", "CN+TSTU0000014+22G1"),
+    stow("0010184", "sgsin", "CN+TSTU0000020+22G1"),
+    stow("0010186", "CNSHA", "CN+TSTU0000035+22G1"),
+    stow("AFT", "GBFXT", "CN+TSTU0000040+22G1"),
   ])
   stdout = """
     Message 1: vessel ORION, voyage 7E, from NLRTM to GBFXT
@@ -352,10 +352,10 @@ test "ports are compared without spaces or case, and a second call takes nothing
 test "units in a clash aren't above each other, and a rotation checks the stacks too"
     with scenarios {
   input = message([
-    ("0140182", "SGSIN", "CN+TSTU0000014+42G1"),
-    ("0140184", "GBFXT", "CN+TSTU0000020+42G1"),
-    ("0150184", "SGSIN", "CN+TSTU0000035+22G1"),
-    ("0140186", "SGSIN", "CN+TSTU0000040+42G1"),
+    stow("0140182", "SGSIN", "CN+TSTU0000014+42G1"),
+    stow("0140184", "GBFXT", "CN+TSTU0000020+42G1"),
+    stow("0150184", "SGSIN", "CN+TSTU0000035+22G1"),
+    stow("0140186", "SGSIN", "CN+TSTU0000040+42G1"),
   ])
   stdout = """
     Message 1: vessel ORION, voyage 7E, from NLRTM to GBFXT
@@ -402,24 +402,12 @@ test "units in a clash aren't above each other, and a rotation checks the stacks
   })
 }
 
-// Each group is a twenty-footer's position, its weight in KGM and its number.
-fn weighed_message(groups: [(Str, Str, Str)]) -> Text {
-  var text = "UNB+UNOA:2+A+B+270106:0800+9'UNH+1+BAPLIE:D:95B:UN:SMDG22'BGM++1+9'"
-  text += "TDT+20+7E+++EXL:172:20+++PXYZ:103:ZZZ:ORION'LOC+5+NLRTM'LOC+61+GBFXT'"
-  for (position, weight, number) in groups {
-    text += "LOC+147+{position}::5'MEA+WT++KGM:{weight}'LOC+9+NLRTM'LOC+11+GBFXT'"
-    text += "EQD+CN+{number}+22G1'"
-  }
-
-  "{text}UNT+{groups.size * 5 + 6}+1'UNZ+1+9'".replace("'", "'\n")
-}
-
 test "--max-findings counts the warnings that it leaves out, if there are any" with scenarios {
-  input = weighed_message([
-    ("0010182", "24", "TSTU0000014"),
-    ("0010282", "18", "TSTU0000020"),
-    ("0010382", "21", "TSTU0000035"),
-    ("0010482", "9", "TSTU0000040"),
+  input = message([
+    stow("0010182", "GBFXT", "CN+TSTU0000014+22G1", weight: "24"),
+    stow("0010282", "GBFXT", "CN+TSTU0000020+22G1", weight: "18"),
+    stow("0010382", "GBFXT", "CN+TSTU0000035+22G1", weight: "21"),
+    stow("0010482", "GBFXT", "CN+TSTU0000040+22G1", weight: "9"),
   ])
   plan = """
     Message 1: vessel ORION, voyage 7E, from NLRTM to GBFXT
@@ -471,12 +459,12 @@ test "--max-findings counts the warnings that it leaves out, if there are any" w
 
 test "--max-findings chooses errors first, and prints its choice in the usual order"
     with scenarios {
-  input = weighed_message([
-    ("0010182", "24", "TSTU0000014"),
-    ("010282", "12000", "TSTU0000020"),
-    ("0010382", "21", "TSTU0000035"),
-    ("AFT", "12000", "TSTU0000040"),
-    ("0010482", "12000", "TSTU0000014"),
+  input = message([
+    stow("0010182", "GBFXT", "CN+TSTU0000014+22G1", weight: "24"),
+    stow("010282", "GBFXT", "CN+TSTU0000020+22G1"),
+    stow("0010382", "GBFXT", "CN+TSTU0000035+22G1", weight: "21"),
+    stow("AFT", "GBFXT", "CN+TSTU0000040+22G1"),
+    stow("0010482", "GBFXT", "CN+TSTU0000014+22G1"),
   ])
   plan = """
     Message 1: vessel ORION, voyage 7E, from NLRTM to GBFXT
@@ -538,10 +526,10 @@ test "--max-findings chooses errors first, and prints its choice in the usual or
 }
 
 test "--max-findings covers the stack findings too, and leaves the calls alone" with scenarios {
-  input = weighed_message([
-    ("010182", "12000", "TSTU0000014"),
-    ("0010186", "12000", "TSTU0000020"),
-    ("0010190", "12000", "TSTU0000035"),
+  input = message([
+    stow("010182", "GBFXT", "CN+TSTU0000014+22G1"),
+    stow("0010186", "GBFXT", "CN+TSTU0000020+22G1"),
+    stow("0010190", "GBFXT", "CN+TSTU0000035+22G1"),
   ])
   plan = """
     Message 1: vessel ORION, voyage 7E, from NLRTM to GBFXT
@@ -607,7 +595,7 @@ test "--max-findings exits with 2 unless it's a whole number up to a million" wi
 }
 
 test "an EQA that's swallowed by a lost terminator is an error" with scenarios {
-  input = message([("0020182", "GBFXT", "CN+TSTU0000014+42P3+++4EQA+CN+TSTU0000035")])
+  input = message([stow("0020182", "GBFXT", "CN+TSTU0000014+42P3+++4EQA+CN+TSTU0000035")])
   stdout = """
     Message 1: vessel ORION, voyage 7E, from NLRTM to GBFXT
 
@@ -641,7 +629,7 @@ test "an EQA that's swallowed by a lost terminator is an error" with scenarios {
 
 test "a segment that isn't read can swallow an EQD, but escaped text isn't one" with scenarios {
   input = message([
-    (
+    stow(
       "0020182",
       "GBFXT'FTX+AAA+++SEE EQA?+CN?+BELOW",
       "CN+TSTU0000014+42P3'NAD+CA+EXL:172:20EQD+CN+TSTU0000020+42P3",
@@ -680,9 +668,9 @@ test "a segment that isn't read can swallow an EQD, but escaped text isn't one" 
 
 test "a small letter or a space hides no clash or duplicate" with scenarios {
   input = message([
-    ("0030182", "GBFXT", "CN+TSTU0000014+l5g1"),
-    ("0050182", "GBFXT", "CN+TSTU0000020+22G1"),
-    ("0050282", "GBFXT", "CN +TSTU0000020+ 22G1"),
+    stow("0030182", "GBFXT", "CN+TSTU0000014+l5g1"),
+    stow("0050182", "GBFXT", "CN+TSTU0000020+22G1"),
+    stow("0050282", "GBFXT", "CN +TSTU0000020+ 22G1"),
   ])
   stdout = """
     Message 1: vessel ORION, voyage 7E, from NLRTM to GBFXT
@@ -726,8 +714,8 @@ test "a small letter or a space hides no clash or duplicate" with scenarios {
 
 test "a small letter or a space makes no clash of breakbulk on a rack" with scenarios {
   input = message([
-    ("0020182", "GBFXT", "CN+TSTU0000014+42p3'EQA+ cn+TSTU0000020"),
-    ("0020182", "GBFXT", "BB +CRATE1"),
+    stow("0020182", "GBFXT", "CN+TSTU0000014+42p3'EQA+ cn+TSTU0000020"),
+    stow("0020182", "GBFXT", "BB +CRATE1"),
   ])
   stdout = """
     Message 1: vessel ORION, voyage 7E, from NLRTM to GBFXT
@@ -763,13 +751,13 @@ test "a small letter or a space makes no clash of breakbulk on a rack" with scen
 
 test "a yacht on two racks is restowed whole, with what's above it" with scenarios {
   input = message([
-    ("0020182", "GBFXT", "CN+TSTU0000014+42G1"),
-    ("0020382", "SGSIN", "CN+TSTU0000020+42G1"),
-    ("0020184", "SGSIN", "CN+TSTU0000035+42P3"),
-    ("0020384", "SGSIN", "CN+TSTU0000040+42P3"),
-    ("0020184", "SGSIN", "BB+YACHT1"),
-    ("0020384", "SGSIN", "BB+yacht 1"),
-    ("0020386", "SGSIN", "BB+MAST1"),
+    stow("0020182", "GBFXT", "CN+TSTU0000014+42G1"),
+    stow("0020382", "SGSIN", "CN+TSTU0000020+42G1"),
+    stow("0020184", "SGSIN", "CN+TSTU0000035+42P3"),
+    stow("0020384", "SGSIN", "CN+TSTU0000040+42P3"),
+    stow("0020184", "SGSIN", "BB+YACHT1"),
+    stow("0020384", "SGSIN", "BB+yacht 1"),
+    stow("0020386", "SGSIN", "BB+MAST1"),
   ])
   stdout = """
     Message 1: vessel ORION, voyage 7E, from NLRTM to GBFXT
@@ -822,10 +810,10 @@ test "a yacht on two racks is restowed whole, with what's above it" with scenari
 
 test "a trailer of unknown length gets a warning, and breakbulk gets none" with scenarios {
   input = message([
-    ("0030182", "GBFXT", "TE+TRAILER1+H2G1"),
-    ("0050182", "GBFXT", "CN+TSTU0000014+22G1"),
-    ("0030282", "GBFXT", "TE+TRAILER2"),
-    ("0050282", "GBFXT", "BB+CRATE1"),
+    stow("0030182", "GBFXT", "TE+TRAILER1+H2G1"),
+    stow("0050182", "GBFXT", "CN+TSTU0000014+22G1"),
+    stow("0030282", "GBFXT", "TE+TRAILER2"),
+    stow("0050282", "GBFXT", "BB+CRATE1"),
   ])
   stdout = """
     Message 1: vessel ORION, voyage 7E, from NLRTM to GBFXT
@@ -864,11 +852,11 @@ test "a trailer of unknown length gets a warning, and breakbulk gets none" with 
 
 test "the ports of the units that stay are named, so a misspelt one shows" with scenarios {
   input = message([
-    ("0010182", "GBFTX", "CN+TSTU0000014+22G1"),
-    ("0010184", "SGSIN", "CN+TSTU0000020+22G1"),
-    ("0010282", "", "CN+TSTU0000035+22G1"),
-    ("0010382", "cn sha", "CN+TSTU0000040+22G1"),
-    ("0010482", "CNSHA", "CN+TSTU0000056+22G1"),
+    stow("0010182", "GBFTX", "CN+TSTU0000014+22G1"),
+    stow("0010184", "SGSIN", "CN+TSTU0000020+22G1"),
+    stow("0010282", "", "CN+TSTU0000035+22G1"),
+    stow("0010382", "cn sha", "CN+TSTU0000040+22G1"),
+    stow("0010482", "CNSHA", "CN+TSTU0000056+22G1"),
   ])
   stdout = """
     Message 1: vessel ORION, voyage 7E, from NLRTM to GBFXT

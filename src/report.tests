@@ -1,6 +1,6 @@
 // These tests judge the printed text alone, from a message's bytes.
 import random
-import ./samples
+import ./samples { Stowed, message, stow }
 
 const valid: Str = embed "../examples/valid.edi"
 
@@ -25,15 +25,9 @@ fn Placed.spaces(self) -> List<Text> {
 // Each container's number has every delimiter in it.
 fn name(index: Int) -> Text { "BOX+{index}:'?" }
 
-fn message(load: [Placed]) -> Text {
-  var text = "UNB+UNOA:2+A+B+270106:0800+1'UNH+1+BAPLIE:D:95B:UN:SMDG22'"
-  for index, placed in load {
-    size_type = if placed.bay % 2 == 0 { "42G1" } else { "22G1" }
-    text += "LOC+147+{placed.position()}::5'MEA+WT++KGM:{10 + index}000'"
-    text += "EQD+CN+BOX?+{index}?:?'??+{size_type}'"
-  }
-
-  text + "UNT+{load.size * 3 + 2}+1'UNZ+1+1'"
+fn Placed.stowed(self, index: Int) -> Stowed {
+  size_type = if @bay % 2 == 0 { "42G1" } else { "22G1" }
+  stow(@position(), "", "CN+BOX?+{index}?:?'??+{size_type}", weight: "{10 + index}000")
 }
 
 // Reads each mark's position off the diagrams' own labels.
@@ -56,7 +50,7 @@ fn drawn_marks(text: Str) -> Map<Text, Text> {
 }
 
 test "the list, the diagrams and the clashes match a plain model" (load: Load) {
-  report = build(message(load))
+  report = build(message(List.filled_by(load.size, index => load[index].stowed(index))))
   lines = report.text.lines()
   clashes = lines.filter(line => line.contains(": clash in "))
   var marks = Map<Text, Text>()
@@ -127,14 +121,17 @@ test "a line break anywhere in two interchanges changes nothing" {
 
 test "an interchange with no UNA has the usual release character, whatever came before it" {
   first = "UNA:+.{each(" ", "\\")} '{message([])}"
-  report = build(first + message([Placed { bay: 2, row: 1, is_on_deck: true }]))
+  report = build(first + message([stow("0020182", "", "CN+BOX?+0?:?'??+42G1")]))
   expect report.text.contains("\n0020182   BOX+0:'?   42G1   40 ft")
 }
 
 test "free text that looks like a UNA doesn't hide the clash after it" {
-  load = [Placed { bay: 2, row: 1, is_on_deck: true }, Placed { bay: 3, row: 1, is_on_deck: true }]
-  report = build(message(load).replace("SMDG22'", "SMDG22'FTX+AAA+++D'UNA ROSSA'"))
-  expect report.text.contains("clash in 0030182: {name(0)} (40 ft at 0020182) and {name(1)} (20 ft")
+  input = message([
+    stow("0020182", "", "CN+BOX?+0?:?'??+42G1"),
+    stow("0030182", "", "CN+BOX?+1?:?'??+22G1"),
+  ])
+  report = build(input.replace("\n", "").replace("SMDG22'", "SMDG22'FTX+AAA+++D'UNA ROSSA'"))
+  expect report.text.contains("clash in 0030182: BOX+0:'? (40 ft at 0020182) and BOX+1:'? (20 ft")
 }
 
 // Each of these begins with a letter or a space.
@@ -246,22 +243,10 @@ test "the largest weights add up" {
   expect report.text.contains("total 9,999,999,999,999,999,990 kg")
 }
 
-// A sound message around these groups. Each is a position, a weight in KGM and an EQD's fields.
-// The first EQD is segment 11, and each of the others is five further on.
-fn stowing(groups: [(Str, Str, Str)]) -> Text {
-  var text = "UNB+UNOA:2+A+B+270106:0800+9'UNH+1+BAPLIE:D:95B:UN:SMDG22'BGM++1+9'"
-  text += "TDT+20+7E+++EXL:172:20+++PXYZ:103:ZZZ:ORION'LOC+5+NLRTM'LOC+61+GBFXT'"
-  for (position, weight, equipment) in groups {
-    text += "LOC+147+{position}::5'MEA+WT++KGM:{weight}'LOC+9+NLRTM'LOC+11+SGSIN'EQD+{equipment}'"
-  }
-
-  text + "UNT+{groups.size * 5 + 6}+1'UNZ+1+9'"
-}
-
 test "a position that lost a digit is an error, and its container is still placed" {
-  report = build(stowing([
-    ("0140182", "26000", "CN+TSTU0000014+42G1"),
-    ("015018", "9000", "CN+TSTU0000020+22G1"),
+  report = build(message([
+    stow("0140182", "SGSIN", "CN+TSTU0000014+42G1", weight: "26000"),
+    stow("015018", "SGSIN", "CN+TSTU0000020+22G1", weight: "9000"),
   ]))
   expect not report.is_valid
   expect drawn_marks(report.text)
@@ -280,9 +265,9 @@ test "a position that lost a digit is an error, and its container is still place
 }
 
 test "a 45-footer with the old code, in an odd bay, clashes with the next bay's container" {
-  report = build(stowing([
-    ("0130182", "26000", "CN+TSTU0000014+9500"),
-    ("0150182", "9000", "CN+TSTU0000020+22G1"),
+  report = build(message([
+    stow("0130182", "SGSIN", "CN+TSTU0000014+9500", weight: "26000"),
+    stow("0150182", "SGSIN", "CN+TSTU0000020+22G1", weight: "9000"),
   ]))
   expect not report.is_valid
   expect drawn_marks(report.text)
@@ -296,13 +281,13 @@ test "a 45-footer with the old code, in an odd bay, clashes with the next bay's 
 }
 
 test "lengths from 30 to 53 ft are listed and drawn as long, and only another gets a warning" {
-  report = build(stowing([
-    ("0020182", "14000", "CN+TSTU0000014+32G1"),
-    ("0020282", "15000", "CN+TSTU0000020+9500"),
-    ("0020382", "16000", "CN+TSTU0000035+M5G1"),
-    ("0020482", "17000", "CN+TSTU0000040+N5G1"),
-    ("0020184", "18000", "CN+TSTU0000056+P5G1"),
-    ("0010102", "5000", "CN+TSTU0000061+12G1"),
+  report = build(message([
+    stow("0020182", "SGSIN", "CN+TSTU0000014+32G1", weight: "14000"),
+    stow("0020282", "SGSIN", "CN+TSTU0000020+9500", weight: "15000"),
+    stow("0020382", "SGSIN", "CN+TSTU0000035+M5G1", weight: "16000"),
+    stow("0020482", "SGSIN", "CN+TSTU0000040+N5G1", weight: "17000"),
+    stow("0020184", "SGSIN", "CN+TSTU0000056+P5G1", weight: "18000"),
+    stow("0010102", "SGSIN", "CN+TSTU0000061+12G1", weight: "5000"),
   ]))
   expect report.text.ends_with("""
     [12] 20 ft   <12> 30 ft or more, in both its bays   ?12? length in doubt   XXXX clash
@@ -339,10 +324,10 @@ test "lengths from 30 to 53 ft are listed and drawn as long, and only another ge
 }
 
 test "a container that's sent with a blank kind and again in lower case is aboard twice" {
-  report = build(stowing([
-    ("0010182", "12000", "+TSTU0000014+22G1"),
-    ("0010282", "12000", "cn+TSTU0000014+22G1"),
-    ("0010382", "3000", "te+TRAILER1+22G1"),
+  report = build(message([
+    stow("0010182", "SGSIN", "+TSTU0000014+22G1"),
+    stow("0010282", "SGSIN", "cn+TSTU0000014+22G1"),
+    stow("0010382", "SGSIN", "te+TRAILER1+22G1", weight: "3000"),
   ]))
   expect not report.is_valid
   expect report.text.ends_with("""
@@ -396,13 +381,13 @@ test "spaces and small letters in kinds and size-types change nothing in a repor
 }
 
 test "a container's unlikely weight gets a warning, and is still drawn and totalled" {
-  report = build(stowing([
-    ("0010102", "24,000", "CN+TSTU0000014+22G1"),
-    ("0010202", "0", "CN+TSTU0000020+22G1"),
-    ("0010302", "999.5", "CN+TSTU0000035+22G1"),
-    ("0010402", "60000", "CN+TSTU0000040+22G1"),
-    ("0010182", "60001", "CN+TSTU0000056+22G1"),
-    ("0010282", "400", "BB+NLRTM00001"),
+  report = build(message([
+    stow("0010102", "SGSIN", "CN+TSTU0000014+22G1", weight: "24,000"),
+    stow("0010202", "SGSIN", "CN+TSTU0000020+22G1", weight: "0"),
+    stow("0010302", "SGSIN", "CN+TSTU0000035+22G1", weight: "999.5"),
+    stow("0010402", "SGSIN", "CN+TSTU0000040+22G1", weight: "60000"),
+    stow("0010182", "SGSIN", "CN+TSTU0000056+22G1", weight: "60001"),
+    stow("0010282", "SGSIN", "BB+NLRTM00001", weight: "400"),
   ]))
   expect report.text.ends_with("""
     Bay 001
@@ -464,12 +449,12 @@ test "a weight gets a warning just when it's a container's, and is listed outsid
 }
 
 test "breakbulk on a flat rack is no clash, and is drawn as the rack with all of the weight" {
-  report = build(stowing([
-    ("0140182", "5300", "CN+TSTU0000014+42P3"),
-    ("0140182", "31300", "BB+NLRTM00001"),
-    ("0130282", "4000", "BB+NLRTM00002"),
-    ("0130282", "6000", "BB+NLRTM00003"),
-    ("0130282", "2700", "CN+TSTU0000020+2263"),
+  report = build(message([
+    stow("0140182", "SGSIN", "CN+TSTU0000014+42P3", weight: "5300"),
+    stow("0140182", "SGSIN", "BB+NLRTM00001", weight: "31300"),
+    stow("0130282", "SGSIN", "BB+NLRTM00002", weight: "4000"),
+    stow("0130282", "SGSIN", "BB+NLRTM00003", weight: "6000"),
+    stow("0130282", "SGSIN", "CN+TSTU0000020+2263", weight: "2700"),
   ]))
   expect report.is_valid
   expect drawn_marks(report.text)
@@ -490,10 +475,10 @@ test "breakbulk on a flat rack is no clash, and is drawn as the rack with all of
 }
 
 test "a second flat rack is a clash in just the space that it shares, which names the cargo too" {
-  report = build(stowing([
-    ("0140182", "5300", "CN+TSTU0000014+42P3"),
-    ("0140182", "31300", "BB+NLRTM00001"),
-    ("0150182", "2700", "CN+TSTU0000020+22P1"),
+  report = build(message([
+    stow("0140182", "SGSIN", "CN+TSTU0000014+42P3", weight: "5300"),
+    stow("0140182", "SGSIN", "BB+NLRTM00001", weight: "31300"),
+    stow("0150182", "SGSIN", "CN+TSTU0000020+22P1", weight: "2700"),
   ]))
   expect drawn_marks(report.text) == Map.of_pairs([("0130182", "<37>"), ("0150182", "XXXX")])
   expect report.text.ends_with("""
@@ -504,13 +489,13 @@ test "a second flat rack is a clash in just the space that it shares, which name
 }
 
 test "breakbulk clashes unless it has no size-type and is on a flat rack" {
-  report = build(stowing([
-    ("0010182", "9000", "CN+TSTU0000014+22G1"),
-    ("0010182", "4000", "BB+NLRTM00001"),
-    ("0010282", "5000", "BB+NLRTM00002"),
-    ("0010282", "6000", "BB+NLRTM00003"),
-    ("0010382", "2700", "CN+TSTU0000020+22P1"),
-    ("0010382", "7000", "BB+NLRTM00004+22G1"),
+  report = build(message([
+    stow("0010182", "SGSIN", "CN+TSTU0000014+22G1", weight: "9000"),
+    stow("0010182", "SGSIN", "BB+NLRTM00001", weight: "4000"),
+    stow("0010282", "SGSIN", "BB+NLRTM00002", weight: "5000"),
+    stow("0010282", "SGSIN", "BB+NLRTM00003", weight: "6000"),
+    stow("0010382", "SGSIN", "CN+TSTU0000020+22P1", weight: "2700"),
+    stow("0010382", "SGSIN", "BB+NLRTM00004+22G1", weight: "7000"),
   ]))
   expect report.text.contains("\n  82   .  XXXX XXXX XXXX\n")
   expect report.text.ends_with("""
@@ -763,8 +748,8 @@ table Piece    | kind: Kind       | size_type: SizeType {
 }
 
 type CrowdedBay = Int where 1 <= it <= 3
-data Stowed { piece: Piece, bay: CrowdedBay, is_weighed: Bool }
-type Crowd = List<Stowed> where it.size <= 5
+data Crowded { piece: Piece, bay: CrowdedBay, is_weighed: Bool }
+type Crowd = List<Crowded> where it.size <= 5
 
 test "flat racks, breakbulk and their neighbors are reported as the model says" (crowd: Crowd) {
   groups = crowd.map(stowed => Group {

@@ -1,6 +1,6 @@
 import random
 import ./report { Extras }
-import ./samples { Port, message }
+import ./samples { Port, message, stow }
 
 // The paragraph that a rotation adds to each plan.
 fn printed(input: Str, ports: Str) -> List<Text> {
@@ -10,8 +10,9 @@ fn printed(input: Str, ports: Str) -> List<Text> {
 }
 
 test "each message counts its own units, even if they're attached or unplaced, or it has none" {
-  first = message([("0010182", "A", "CN+RACK+22P1'EQA+CN+FLAT"), ("AFT", "B", "CN+LOST+22G1")])
-  second = message([("0010184", "", "CN+X+22G1"), ("0010186", "C", "CN+Y+22G1")])
+  first =
+    message([stow("0010182", "A", "CN+RACK+22P1'EQA+CN+FLAT"), stow("AFT", "B", "CN+LOST+22G1")])
+  second = message([stow("0010184", "", "CN+X+22G1"), stow("0010186", "C", "CN+Y+22G1")])
   expect printed(first + second + message([]), "A,B") == [
     "A: 2 units off, 0 restows\nB: 1 unit off, 0 restows\nStaying aboard: 0 units",
     "A: 0 units off, 0 restows\nB: 0 units off, 0 restows\nStaying aboard: 2 units"
@@ -22,9 +23,9 @@ test "each message counts its own units, even if they're attached or unplaced, o
 
 test "breakbulk isn't above a rack in a clash, even after the third unit has come off" {
   input = message([
-    ("0010182", "A", "CN+BOX+22G1"),
-    ("0010182", "B", "CN+RACK+22P1"),
-    ("0010182", "", "BB+CRANE"),
+    stow("0010182", "A", "CN+BOX+22G1"),
+    stow("0010182", "B", "CN+RACK+22P1"),
+    stow("0010182", "", "BB+CRANE"),
   ])
   expect printed(input, "A,B") == [
     "A: 1 unit off, 0 restows\nB: 1 unit off, 0 restows\nStaying aboard: 1 unit\n  1 unit for -",
@@ -33,10 +34,10 @@ test "breakbulk isn't above a rack in a clash, even after the third unit has com
 
 test "breakbulk on two racks is lifted with either, and lifts what's over both" {
   input = message([
-    ("0030184", "", "CN+TOP+22G1"),
-    ("0020182", "B", "BB+CRANE"),
-    ("0030182", "B", "CN+AFT+22P1"),
-    ("0010182", "A", "CN+FORE+22P1"),
+    stow("0030184", "", "CN+TOP+22G1"),
+    stow("0020182", "B", "BB+CRANE"),
+    stow("0030182", "B", "CN+AFT+22P1"),
+    stow("0010182", "A", "CN+FORE+22P1"),
   ])
   expect printed(input, "A") == [
     """
@@ -52,10 +53,10 @@ test "breakbulk on two racks is lifted with either, and lifts what's over both" 
 
 test "each part comes off at its own port, and lifts only the parts that are still aboard" {
   input = message([
-    ("0010182", "A", "BB+YACHT"),
-    ("0010184", "C", "CN+TOP+22G1"),
-    ("0010282", "B", "BB+YACHT"),
-    ("0010382", "C", "BB+YACHT"),
+    stow("0010182", "A", "BB+YACHT"),
+    stow("0010184", "C", "CN+TOP+22G1"),
+    stow("0010282", "B", "BB+YACHT"),
+    stow("0010382", "C", "BB+YACHT"),
   ])
   expect printed(input, "A,B,C") == [
     """
@@ -79,21 +80,23 @@ test "only placed breakbulk with a number is part of a piece" {
     ("0010182", "TE+YACHT", "BB+YACHT"),
     ("0010182", "BB+ ", "BB+ "),
   )
-  input = message([(position, "A", first), ("0010282", "B", second)])
+  input = message([stow(position, "A", first), stow("0010282", "B", second)])
   expect printed(input, each("A,B", "B,A"))[0].count(" off, 0 restows\n") == 2
 }
 
 test "the ports of those that stay are grouped as they're compared, in the order that they're sent" {
   ports = ["malmö", "\t", "MAL MÖ", "", " ", "-"]
   positions = ["AFT", "0090182", "0070182", "0050182", "0030182", "0010182"]
-  input = message(List.filled_by(6, at => (positions[at], ports[at], "CN+X+22G1")))
+  input = message(List.filled_by(6, at => stow(positions[at], ports[at], "CN+X+22G1")))
   expect printed(input, "A")
     == ["A: 0 units off, 0 restows\nStaying aboard: 6 units\n  2 units for MALMÖ\n  4 units for -"]
 }
 
 test "untidy names and ports are shown as in the list, with no control character" {
-  input =
-    message([("0010182", "A\u{1B}", "CN+X+22G1"), ("010186", "b\u{7} ", "CN+Y\u{200E}\u{1B}+22G1")])
+  input = message([
+    stow("0010182", "A\u{1B}", "CN+X+22G1"),
+    stow("010186", "b\u{7} ", "CN+Y\u{200E}\u{1B}+22G1"),
+  ])
   expect printed(input, "a\u{1B}") == [
     "A\u{FFFD}: 1 unit off, 1 restow\n  0010186 Y\u{FFFD} for b\u{FFFD}\nStaying aboard: 1 unit"
       + "\n  1 unit for B\u{FFFD}",

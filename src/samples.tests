@@ -1,18 +1,28 @@
-// Messages for the tests of stacks and restows. Nothing here shares code with the program.
+// Messages for the tests. Nothing here shares code with the program.
 import random
 
-// A sound message around these groups. Each is a position, a discharge port or "" for no LOC+11,
-// and an EQD's fields. The first EQD is segment 11, and a whole group has five segments.
-pub fn message(groups: [(Str, Str, Str)]) -> Text {
+// What a message says about one position.
+pub data Stowed { position: Text, discharge_port: Text, equipment: Text, weight: Text }
+
+// A `discharge_port` of "" means no LOC+11. `equipment` is an EQD's fields, and `weight` is in KGM.
+// Any of them may end its segment and begin another, as in "CN+RACK+22P1'EQA+CN+FLAT".
+pub fn stow(position: Str, discharge_port: Str, equipment: Str, weight: Str = "12000") -> Stowed {
+  Stowed { position, discharge_port, equipment, weight }
+}
+
+// A sound message around these positions. The first EQD is segment 11, and a position with a
+// discharge port has five segments.
+pub fn message(positions: [Stowed]) -> Text {
   var body = "UNH+1+BAPLIE:D:95B:UN:SMDG22'BGM++1+9'"
   body += "TDT+20+7E+++EXL:172:20+++PXYZ:103:ZZZ:ORION'LOC+5+NLRTM'LOC+61+GBFXT'"
-  for (position, discharge_port, equipment) in groups {
-    body += "LOC+147+{position}::5'MEA+WT++KGM:12000'LOC+9+NLRTM'"
-    if discharge_port != "" { body += "LOC+11+{discharge_port}'" }
-    body += "EQD+{equipment}'"
+  for stowed in positions {
+    body += "LOC+147+{stowed.position}::5'MEA+WT++KGM:{stowed.weight}'LOC+9+NLRTM'"
+    if stowed.discharge_port != "" { body += "LOC+11+{stowed.discharge_port}'" }
+    body += "EQD+{stowed.equipment}'"
   }
 
-  "UNB+UNOA:2+A+B+270106:0800+9'{body}UNT+{body.count("'") + 1}+1'UNZ+1+9'".replace("'", "'\n")
+  terminators = body.replace("??", "").replace("?'", "").count("'")
+  "UNB+UNOA:2+A+B+270106:0800+9'{body}UNT+{terminators + 1}+1'UNZ+1+9'".replace("'", "'\n")
 }
 
 pub table Piece | kind: Str | size_type: Str | feet: Int? {
@@ -82,14 +92,9 @@ pub fn Unit.spaces(self) -> List<(Int, Int, Int)> {
 }
 
 pub fn message_for(load: [Unit]) -> Text {
-  fields = load.map(unit => {
+  message(load.map(unit => {
     attachment = if unit.has_attachment { "'EQA+CN+ON{unit.name}+42P3" } else { "" }
-    (
-      unit.position(),
-      unit.to?.written else "",
-      "{unit.piece.kind}+{unit.name}+{unit.piece.size_type}{attachment}",
-    )
-  })
-
-  message(fields.map(group => (group.0[..], group.1, group.2[..])))
+    equipment = "{unit.piece.kind}+{unit.name}+{unit.piece.size_type}{attachment}"
+    stow(unit.position(), unit.to?.written else "", equipment)
+  }))
 }

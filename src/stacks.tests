@@ -1,9 +1,9 @@
 import ./report { Extras }
-import ./samples { Unit, message }
+import ./samples { Unit, message, stow }
 
 // The findings that are printed for these groups, apart from the warnings about their numbers.
 fn found(groups: [(Str, Str)]) -> List<Text> {
-  input = message(groups.map(group => (group.0, "GBFXT", group.1)))
+  input = message(groups.map(group => stow(group.0, "GBFXT", group.1)))
   text = report.build(input, Extras { stacks: true }).text
   text.lines()
     .filter(line => line.contains(": segment ") and not line.ends_with("seven digits"))
@@ -57,8 +57,8 @@ test "a twenty-footer in an even bay is checked in both stacks, with its gap fir
 }
 
 test "each message is judged alone" {
-  floating = message([("0010182", "", "CN+A+22G1"), ("0010186", "", "CN+B+22G1")])
-  between = message([("0020184", "", "CN+C+42G1")])
+  floating = message([stow("0010182", "", "CN+A+22G1"), stow("0010186", "", "CN+B+22G1")])
+  between = message([stow("0020184", "", "CN+C+42G1")])
   text = report.build(each(floating + between, between + floating), Extras { stacks: true }).text
   expect text.contains("B at 0010186 has nothing under it in bay 001\n")
   expect text.contains("\nINVALID: 1 error,")
