@@ -10,6 +10,18 @@ fn with_tool(scene: fn()) {
   scenarios.run(main, autostart: false, files: [("clash.edi", clash)], scene)
 }
 
+const title_and_legend = """
+  Message 1: vessel ORION, voyage 7E, from NLRTM to GBFXT
+
+  Bays are seen from astern, with port on the left. Cells show tonnes.
+  [12] 20 ft   <12> 30 ft or more, in both its bays   ?12? length in doubt   XXXX clash
+  """
+
+// The whole result of a run on one of `message`'s plans, whose report has `body` after the legend.
+fn reported(exit_code: u8, body: Str) -> CommandResult {
+  CommandResult { exit_code, stdout: "{title_and_legend}\n\n{body}" }
+}
+
 test "a clash is drawn and named, and exits with 1" with scenarios {
   with_tool(() => {
     expect run_command("clash.edi") == CommandResult { exit_code: 1, stdout: clash_report }
@@ -56,11 +68,6 @@ test "a container in mid-air is only reported with --stacks" with scenarios {
     stow("0140288", "GBFXT", "BB+NLRTM00001"),
   ])
   plan = """
-    Message 1: vessel ORION, voyage 7E, from NLRTM to GBFXT
-
-    Bays are seen from astern, with port on the left. Cells show tonnes.
-    [12] 20 ft   <12> 30 ft or more, in both its bays   ?12? length in doubt   XXXX clash
-
     Bay 013
           02   01
       88 ?12? <12>
@@ -102,9 +109,9 @@ test "a container in mid-air is only reported with --stacks" with scenarios {
     """
   with_tool(() => {
     expect run_command("--stacks", input: input)
-      == CommandResult { exit_code: 1, stdout: "{plan}\n\n{closing}" }
+      == reported(exit_code: 1, body: "{plan}\n\n{closing}")
     expect run_command("", input: input)
-      == CommandResult { exit_code: 0, stdout: "{plan}\n\nVALID: 0 errors, 0 warnings\n" }
+      == reported(exit_code: 0, body: "{plan}\n\nVALID: 0 errors, 0 warnings\n")
   })
 }
 
@@ -120,12 +127,7 @@ test "a twenty-footer on a longer unit is an error, unless the deck is between t
     stow("0140368", "GBFXT", "CN+TSTU0000077+42G1"),
     stow("0130370", "GBFXT", "CN+TSTU0000082+22G1"),
   ])
-  stdout = """
-    Message 1: vessel ORION, voyage 7E, from NLRTM to GBFXT
-
-    Bays are seen from astern, with port on the left. Cells show tonnes.
-    [12] 20 ft   <12> 30 ft or more, in both its bays   ?12? length in doubt   XXXX clash
-
+  body = """
     Bay 013
           04   02   01   03
       86   .    .  <12>   .
@@ -173,7 +175,7 @@ test "a twenty-footer on a longer unit is an error, unless the deck is between t
 
     """
   with_tool(() => {
-    expect run_command("--stacks", input: input) == CommandResult { exit_code: 1, stdout }
+    expect run_command("--stacks", input: input) == reported(exit_code: 1, body: body)
   })
 }
 
@@ -197,12 +199,7 @@ test "lifting a forty-footer lifts what's over both its ends, even on deck" with
     stow("0130182", "GBFXT", "CN+TSTU0000056+22G1"),
     stow("0140282", "SGSIN", "CN+TSTU0000061+42G1"),
   ])
-  stdout = """
-    Message 1: vessel ORION, voyage 7E, from NLRTM to GBFXT
-
-    Bays are seen from astern, with port on the left. Cells show tonnes.
-    [12] 20 ft   <12> 30 ft or more, in both its bays   ?12? length in doubt   XXXX clash
-
+  body = """
     Bay 013
           02   01
       82 <12> [12]
@@ -241,8 +238,7 @@ test "lifting a forty-footer lifts what's over both its ends, even on deck" with
 
     """
   with_tool(() => {
-    expect run_command("--rotation GBFXT,SGSIN", input: input)
-      == CommandResult { exit_code: 0, stdout }
+    expect run_command("--rotation GBFXT,SGSIN", input: input) == reported(exit_code: 0, body: body)
   })
 }
 
@@ -255,12 +251,7 @@ test "breakbulk is above its flat rack, and attached equipment is never a restow
     stow("0140382", "GBFXT", "CN+TSTU0000035+42G1"),
     stow("0140384", "SGSIN", "CN+TSTU0000040+42P3'EQA+CN+TSTU0000056"),
   ])
-  stdout = """
-    Message 1: vessel ORION, voyage 7E, from NLRTM to GBFXT
-
-    Bays are seen from astern, with port on the left. Cells show tonnes.
-    [12] 20 ft   <12> 30 ft or more, in both its bays   ?12? length in doubt   XXXX clash
-
+  body = """
     Bay 013
           04   02   01   03
       84   .    .    .  <12>
@@ -295,8 +286,7 @@ test "breakbulk is above its flat rack, and attached equipment is never a restow
 
     """
   with_tool(() => {
-    expect run_command("--rotation GBFXT,SGSIN", input: input)
-      == CommandResult { exit_code: 0, stdout }
+    expect run_command("--rotation GBFXT,SGSIN", input: input) == reported(exit_code: 0, body: body)
   })
 }
 
@@ -308,12 +298,7 @@ test "ports are compared without spaces or case, and a second call takes nothing
     stow("0010186", "CNSHA", "CN+TSTU0000035+22G1"),
     stow("AFT", "GBFXT", "CN+TSTU0000040+22G1"),
   ])
-  stdout = """
-    Message 1: vessel ORION, voyage 7E, from NLRTM to GBFXT
-
-    Bays are seen from astern, with port on the left. Cells show tonnes.
-    [12] 20 ft   <12> 30 ft or more, in both its bays   ?12? length in doubt   XXXX clash
-
+  body = """
     Bay 001
           02   01
       86   .  [12]
@@ -345,7 +330,7 @@ test "ports are compared without spaces or case, and a second call takes nothing
     """
   with_tool(() => {
     expect run_command("--stacks --rotation 'gbfxt, SG SIN,GBFXT'", input: input)
-      == CommandResult { exit_code: 1, stdout }
+      == reported(exit_code: 1, body: body)
   })
 }
 
@@ -357,12 +342,7 @@ test "units in a clash aren't above each other, and a rotation checks the stacks
     stow("0150184", "SGSIN", "CN+TSTU0000035+22G1"),
     stow("0140186", "SGSIN", "CN+TSTU0000040+42G1"),
   ])
-  stdout = """
-    Message 1: vessel ORION, voyage 7E, from NLRTM to GBFXT
-
-    Bays are seen from astern, with port on the left. Cells show tonnes.
-    [12] 20 ft   <12> 30 ft or more, in both its bays   ?12? length in doubt   XXXX clash
-
+  body = """
     Bay 013
           02   01
       86   .  <12>
@@ -397,8 +377,7 @@ test "units in a clash aren't above each other, and a rotation checks the stacks
 
     """
   with_tool(() => {
-    expect run_command("--rotation GBFXT,SGSIN", input: input)
-      == CommandResult { exit_code: 1, stdout }
+    expect run_command("--rotation GBFXT,SGSIN", input: input) == reported(exit_code: 1, body: body)
   })
 }
 
@@ -410,11 +389,6 @@ test "--max-findings counts the warnings that it leaves out, if there are any" w
     stow("0010482", "GBFXT", "CN+TSTU0000040+22G1", weight: "9"),
   ])
   plan = """
-    Message 1: vessel ORION, voyage 7E, from NLRTM to GBFXT
-
-    Bays are seen from astern, with port on the left. Cells show tonnes.
-    [12] 20 ft   <12> 30 ft or more, in both its bays   ?12? length in doubt   XXXX clash
-
     Bay 001
           04   02   01   03
       82 [ 0] [ 0] [ 0] [ 0]
@@ -432,20 +406,20 @@ test "--max-findings counts the warnings that it leaves out, if there are any" w
 
     """
   with_tool(() => {
-    expect run_command("--max-findings 2", input: input) == CommandResult {
+    expect run_command("--max-findings 2", input: input) == reported(
       exit_code: 0,
-      stdout: plan + """
+      body: plan + """
         warning: segment 11: TSTU0000014 weighs 24 kg, which is unlikely for a container
         warning: segment 16: TSTU0000020 weighs 18 kg, which is unlikely for a container
         Not shown: 0 errors, 2 warnings
         VALID: 0 errors, 4 warnings
 
         """,
-    }
+    )
 
-    expect run_command("--max-findings 4", input: input) == CommandResult {
+    expect run_command("--max-findings 4", input: input) == reported(
       exit_code: 0,
-      stdout: plan + """
+      body: plan + """
         warning: segment 11: TSTU0000014 weighs 24 kg, which is unlikely for a container
         warning: segment 16: TSTU0000020 weighs 18 kg, which is unlikely for a container
         warning: segment 21: TSTU0000035 weighs 21 kg, which is unlikely for a container
@@ -453,7 +427,7 @@ test "--max-findings counts the warnings that it leaves out, if there are any" w
         VALID: 0 errors, 4 warnings
 
         """,
-    }
+    )
   })
 }
 
@@ -467,11 +441,6 @@ test "--max-findings chooses errors first, and prints its choice in the usual or
     stow("0010482", "GBFXT", "CN+TSTU0000014+22G1"),
   ])
   plan = """
-    Message 1: vessel ORION, voyage 7E, from NLRTM to GBFXT
-
-    Bays are seen from astern, with port on the left. Cells show tonnes.
-    [12] 20 ft   <12> 30 ft or more, in both its bays   ?12? length in doubt   XXXX clash
-
     Bay 001
           04   02   01   03
       82 [12] [12] [ 0] [ 0]
@@ -490,20 +459,20 @@ test "--max-findings chooses errors first, and prints its choice in the usual or
 
     """
   with_tool(() => {
-    expect run_command("--max-findings 2", input: input) == CommandResult {
+    expect run_command("--max-findings 2", input: input) == reported(
       exit_code: 1,
-      stdout: plan + """
+      body: plan + """
         error: segment 12: position "010282" has only six digits, and is read as 0010282
         error: segment 22: position "AFT" isn't a bay, row and tier (BBBRRTT)
         Not shown: 1 error, 2 warnings
         INVALID: 3 errors, 2 warnings
 
         """,
-    }
+    )
 
-    expect run_command("--max-findings 4", input: input) == CommandResult {
+    expect run_command("--max-findings 4", input: input) == reported(
       exit_code: 1,
-      stdout: plan + """
+      body: plan + """
         warning: segment 11: TSTU0000014 weighs 24 kg, which is unlikely for a container
         error: segment 12: position "010282" has only six digits, and is read as 0010282
         error: segment 22: position "AFT" isn't a bay, row and tier (BBBRRTT)
@@ -512,16 +481,16 @@ test "--max-findings chooses errors first, and prints its choice in the usual or
         INVALID: 3 errors, 2 warnings
 
         """,
-    }
+    )
 
-    expect run_command("--max-findings 0", input: input) == CommandResult {
+    expect run_command("--max-findings 0", input: input) == reported(
       exit_code: 1,
-      stdout: plan + """
+      body: plan + """
         Not shown: 3 errors, 2 warnings
         INVALID: 3 errors, 2 warnings
 
         """,
-    }
+    )
   })
 }
 
@@ -532,11 +501,6 @@ test "--max-findings covers the stack findings too, and leaves the calls alone" 
     stow("0010190", "GBFXT", "CN+TSTU0000035+22G1"),
   ])
   plan = """
-    Message 1: vessel ORION, voyage 7E, from NLRTM to GBFXT
-
-    Bays are seen from astern, with port on the left. Cells show tonnes.
-    [12] 20 ft   <12> 30 ft or more, in both its bays   ?12? length in doubt   XXXX clash
-
     Bay 001
           02   01
       90   .  [12]
@@ -560,16 +524,16 @@ test "--max-findings covers the stack findings too, and leaves the calls alone" 
 
     """
   with_tool(() => {
-    expect run_command("--rotation GBFXT --max-findings 2", input: input) == CommandResult {
+    expect run_command("--rotation GBFXT --max-findings 2", input: input) == reported(
       exit_code: 1,
-      stdout: plan + """
+      body: plan + """
         error: segment 7: position "010182" has only six digits, and is read as 0010182
         error: segment 16: TSTU0000020 at 0010186 has nothing under it in bay 001
         Not shown: 1 error, 0 warnings
         INVALID: 3 errors, 0 warnings
 
         """,
-    }
+    )
   })
 }
 
@@ -596,12 +560,7 @@ test "--max-findings exits with 2 unless it's a whole number up to a million" wi
 
 test "an EQA that's swallowed by a lost terminator is an error" with scenarios {
   input = message([stow("0020182", "GBFXT", "CN+TSTU0000014+42P3+++4EQA+CN+TSTU0000035")])
-  stdout = """
-    Message 1: vessel ORION, voyage 7E, from NLRTM to GBFXT
-
-    Bays are seen from astern, with port on the left. Cells show tonnes.
-    [12] 20 ft   <12> 30 ft or more, in both its bays   ?12? length in doubt   XXXX clash
-
+  body = """
     Bay 001
           02   01
       82   .  <12>
@@ -623,7 +582,7 @@ test "an EQA that's swallowed by a lost terminator is an error" with scenarios {
 
     """
   with_tool(() => {
-    expect run_command("", input: input) == CommandResult { exit_code: 1, stdout }
+    expect run_command("", input: input) == reported(exit_code: 1, body: body)
   })
 }
 
@@ -635,12 +594,7 @@ test "a segment that isn't read can swallow an EQD, but escaped text isn't one" 
       "CN+TSTU0000014+42P3'NAD+CA+EXL:172:20EQD+CN+TSTU0000020+42P3",
     ),
   ])
-  stdout = """
-    Message 1: vessel ORION, voyage 7E, from NLRTM to GBFXT
-
-    Bays are seen from astern, with port on the left. Cells show tonnes.
-    [12] 20 ft   <12> 30 ft or more, in both its bays   ?12? length in doubt   XXXX clash
-
+  body = """
     Bay 001
           02   01
       82   .  <12>
@@ -662,7 +616,7 @@ test "a segment that isn't read can swallow an EQD, but escaped text isn't one" 
 
     """
   with_tool(() => {
-    expect run_command("", input: input) == CommandResult { exit_code: 1, stdout }
+    expect run_command("", input: input) == reported(exit_code: 1, body: body)
   })
 }
 
@@ -672,12 +626,7 @@ test "a small letter or a space hides no clash or duplicate" with scenarios {
     stow("0050182", "GBFXT", "CN+TSTU0000020+22G1"),
     stow("0050282", "GBFXT", "CN +TSTU0000020+ 22G1"),
   ])
-  stdout = """
-    Message 1: vessel ORION, voyage 7E, from NLRTM to GBFXT
-
-    Bays are seen from astern, with port on the left. Cells show tonnes.
-    [12] 20 ft   <12> 30 ft or more, in both its bays   ?12? length in doubt   XXXX clash
-
+  body = """
     Bay 001
           02   01
       82   .  ?12?
@@ -708,7 +657,7 @@ test "a small letter or a space hides no clash or duplicate" with scenarios {
 
     """
   with_tool(() => {
-    expect run_command("", input: input) == CommandResult { exit_code: 1, stdout }
+    expect run_command("", input: input) == reported(exit_code: 1, body: body)
   })
 }
 
@@ -717,12 +666,7 @@ test "a small letter or a space makes no clash of breakbulk on a rack" with scen
     stow("0020182", "GBFXT", "CN+TSTU0000014+42p3'EQA+ cn+TSTU0000020"),
     stow("0020182", "GBFXT", "BB +CRATE1"),
   ])
-  stdout = """
-    Message 1: vessel ORION, voyage 7E, from NLRTM to GBFXT
-
-    Bays are seen from astern, with port on the left. Cells show tonnes.
-    [12] 20 ft   <12> 30 ft or more, in both its bays   ?12? length in doubt   XXXX clash
-
+  body = """
     Bay 001
           02   01
       82   .  <24>
@@ -745,7 +689,7 @@ test "a small letter or a space makes no clash of breakbulk on a rack" with scen
 
     """
   with_tool(() => {
-    expect run_command("", input: input) == CommandResult { exit_code: 0, stdout }
+    expect run_command("", input: input) == reported(exit_code: 0, body: body)
   })
 }
 
@@ -759,12 +703,7 @@ test "a yacht on two racks is restowed whole, with what's above it" with scenari
     stow("0020384", "SGSIN", "BB+yacht 1"),
     stow("0020386", "SGSIN", "BB+MAST1"),
   ])
-  stdout = """
-    Message 1: vessel ORION, voyage 7E, from NLRTM to GBFXT
-
-    Bays are seen from astern, with port on the left. Cells show tonnes.
-    [12] 20 ft   <12> 30 ft or more, in both its bays   ?12? length in doubt   XXXX clash
-
+  body = """
     Bay 001
           04   02   01   03
       86   .    .    .  ?12?
@@ -803,8 +742,7 @@ test "a yacht on two racks is restowed whole, with what's above it" with scenari
 
     """
   with_tool(() => {
-    expect run_command("--rotation GBFXT,SGSIN", input: input)
-      == CommandResult { exit_code: 0, stdout }
+    expect run_command("--rotation GBFXT,SGSIN", input: input) == reported(exit_code: 0, body: body)
   })
 }
 
@@ -815,12 +753,7 @@ test "a trailer of unknown length gets a warning, and breakbulk gets none" with 
     stow("0030282", "GBFXT", "TE+TRAILER2"),
     stow("0050282", "GBFXT", "BB+CRATE1"),
   ])
-  stdout = """
-    Message 1: vessel ORION, voyage 7E, from NLRTM to GBFXT
-
-    Bays are seen from astern, with port on the left. Cells show tonnes.
-    [12] 20 ft   <12> 30 ft or more, in both its bays   ?12? length in doubt   XXXX clash
-
+  body = """
     Bay 003
           02   01
       82 ?12? ?12?
@@ -846,7 +779,7 @@ test "a trailer of unknown length gets a warning, and breakbulk gets none" with 
 
     """
   with_tool(() => {
-    expect run_command("", input: input) == CommandResult { exit_code: 0, stdout }
+    expect run_command("", input: input) == reported(exit_code: 0, body: body)
   })
 }
 
@@ -858,12 +791,7 @@ test "the ports of the units that stay are named, so a misspelt one shows" with 
     stow("0010382", "cn sha", "CN+TSTU0000040+22G1"),
     stow("0010482", "CNSHA", "CN+TSTU0000056+22G1"),
   ])
-  stdout = """
-    Message 1: vessel ORION, voyage 7E, from NLRTM to GBFXT
-
-    Bays are seen from astern, with port on the left. Cells show tonnes.
-    [12] 20 ft   <12> 30 ft or more, in both its bays   ?12? length in doubt   XXXX clash
-
+  body = """
     Bay 001
           04   02   01   03
       84   .    .  [12]   .
@@ -891,7 +819,6 @@ test "the ports of the units that stay are named, so a misspelt one shows" with 
 
     """
   with_tool(() => {
-    expect run_command("--rotation GBFXT,SGSIN", input: input)
-      == CommandResult { exit_code: 0, stdout }
+    expect run_command("--rotation GBFXT,SGSIN", input: input) == reported(exit_code: 0, body: body)
   })
 }
