@@ -22,6 +22,8 @@ fn reported(exit_code: u8, body: Str) -> CommandResult {
   CommandResult { exit_code, stdout: "{title_and_legend}\n\n{body}" }
 }
 
+// --- Input and exit codes
+
 test "a clash is drawn and named, and exits with 1" with scenarios {
   with_tool(() => {
     expect run_command("clash.edi") == CommandResult { exit_code: 1, stdout: clash_report }
@@ -56,6 +58,182 @@ test "a reader that goes away doesn't change the verdict" with scenarios {
     expect process.wait_for_exit(1m) == 1
   })
 }
+
+// --- Reading a message
+
+test "an EQA that's swallowed by a lost terminator is an error" with scenarios {
+  input = message([stow("0020182", "GBFXT", "CN+TSTU0000014+42P3+++4EQA+CN+TSTU0000035")])
+  body = """
+    Bay 001
+          02   01
+      82   .  <12>
+    deck =========
+
+    Bay 003
+          02   01
+      82   .  <12>
+    deck =========
+
+    Position  Container    Type  Length      kg  From   To     Note
+    0020182   TSTU0000014  42P3   40 ft  12,000  NLRTM  GBFXT
+
+    1 unit listed, 0 not placed. Known weights total 12,000 kg.
+    Segments not read: BGM (1)
+
+    error: segment 11: a terminator seems to be missing before EQA
+    INVALID: 1 error, 0 warnings
+
+    """
+  with_tool(() => {
+    expect run_command("", input: input) == reported(exit_code: 1, body: body)
+  })
+}
+
+test "a segment that isn't read can swallow an EQD, but escaped text isn't one" with scenarios {
+  input = message([
+    stow(
+      "0020182",
+      "GBFXT'FTX+AAA+++SEE EQA?+CN?+BELOW",
+      "CN+TSTU0000014+42P3'NAD+CA+EXL:172:20EQD+CN+TSTU0000020+42P3",
+    ),
+  ])
+  body = """
+    Bay 001
+          02   01
+      82   .  <12>
+    deck =========
+
+    Bay 003
+          02   01
+      82   .  <12>
+    deck =========
+
+    Position  Container    Type  Length      kg  From   To     Note
+    0020182   TSTU0000014  42P3   40 ft  12,000  NLRTM  GBFXT
+
+    1 unit listed, 0 not placed. Known weights total 12,000 kg.
+    Segments not read: BGM (1), FTX (1), NAD (1)
+
+    error: segment 13: a terminator seems to be missing before EQD
+    INVALID: 1 error, 0 warnings
+
+    """
+  with_tool(() => {
+    expect run_command("", input: input) == reported(exit_code: 1, body: body)
+  })
+}
+
+test "a small letter or a space hides no clash or duplicate" with scenarios {
+  input = message([
+    stow("0030182", "GBFXT", "CN+TSTU0000014+l5g1"),
+    stow("0050182", "GBFXT", "CN+TSTU0000020+22G1"),
+    stow("0050282", "GBFXT", "CN +TSTU0000020+ 22G1"),
+  ])
+  body = """
+    Bay 001
+          02   01
+      82   .  ?12?
+    deck =========
+
+    Bay 003
+          02   01
+      82   .  ?12?
+    deck =========
+
+    Bay 005
+          02   01
+      82 [12] XXXX
+    deck =========
+
+    Position  Container    Type  Length      kg  From   To     Note
+    0030182   TSTU0000014  L5G1   45 ft  12,000  NLRTM  GBFXT
+    0050182   TSTU0000020  22G1   20 ft  12,000  NLRTM  GBFXT
+    0050282   TSTU0000020  22G1   20 ft  12,000  NLRTM  GBFXT
+
+    3 units listed, 0 not placed. Known weights total 36,000 kg.
+    Segments not read: BGM (1)
+
+    error: segment 11: TSTU0000014 is 45 ft and needs an even bay, but is at 0030182
+    error: segment 16: clash in 0050182: TSTU0000014 (45 ft at 0030182) and TSTU0000020 (20 ft at 0050182)
+    error: segment 21: TSTU0000020 is already in the plan, at segment 16
+    INVALID: 3 errors, 0 warnings
+
+    """
+  with_tool(() => {
+    expect run_command("", input: input) == reported(exit_code: 1, body: body)
+  })
+}
+
+test "a small letter or a space makes no clash of breakbulk on a rack" with scenarios {
+  input = message([
+    stow("0020182", "GBFXT", "CN+TSTU0000014+42p3'EQA+ cn+TSTU0000020"),
+    stow("0020182", "GBFXT", "BB +CRATE1"),
+  ])
+  body = """
+    Bay 001
+          02   01
+      82   .  <24>
+    deck =========
+
+    Bay 003
+          02   01
+      82   .  <24>
+    deck =========
+
+    Position  Container    Type  Length      kg  From   To     Note
+    0020182   TSTU0000014  42P3   40 ft  12,000  NLRTM  GBFXT
+    0020182   TSTU0000020  -       ? ft       -  NLRTM  GBFXT  attached
+    0020182   CRATE1       -       ? ft  12,000  NLRTM  GBFXT  kind BB
+
+    3 units listed, 0 not placed. Known weights total 24,000 kg.
+    Segments not read: BGM (1)
+
+    VALID: 0 errors, 0 warnings
+
+    """
+  with_tool(() => {
+    expect run_command("", input: input) == reported(exit_code: 0, body: body)
+  })
+}
+
+test "a trailer of unknown length gets a warning, and breakbulk gets none" with scenarios {
+  input = message([
+    stow("0030182", "GBFXT", "TE+TRAILER1+H2G1"),
+    stow("0050182", "GBFXT", "CN+TSTU0000014+22G1"),
+    stow("0030282", "GBFXT", "TE+TRAILER2"),
+    stow("0050282", "GBFXT", "BB+CRATE1"),
+  ])
+  body = """
+    Bay 003
+          02   01
+      82 ?12? ?12?
+    deck =========
+
+    Bay 005
+          02   01
+      82 ?12? [12]
+    deck =========
+
+    Position  Container    Type  Length      kg  From   To     Note
+    0030182   TRAILER1     H2G1    ? ft  12,000  NLRTM  GBFXT  kind TE
+    0030282   TRAILER2     -       ? ft  12,000  NLRTM  GBFXT  kind TE
+    0050182   TSTU0000014  22G1   20 ft  12,000  NLRTM  GBFXT
+    0050282   CRATE1       -       ? ft  12,000  NLRTM  GBFXT  kind BB
+
+    4 units listed, 0 not placed. Known weights total 48,000 kg.
+    Segments not read: BGM (1)
+
+    warning: segment 11: TRAILER1 has size-type "H2G1", whose length isn't known
+    warning: segment 21: TRAILER2 has size-type "", whose length isn't known
+    VALID: 0 errors, 2 warnings
+
+    """
+  with_tool(() => {
+    expect run_command("", input: input) == reported(exit_code: 0, body: body)
+  })
+}
+
+// --- The stacks
 
 test "a container in mid-air is only reported with --stacks" with scenarios {
   input = message([
@@ -179,6 +357,8 @@ test "a twenty-footer on a longer unit is an error, unless the deck is between t
   })
 }
 
+// --- A rotation
+
 test "a rotation with an empty port exits with 2" with scenarios {
   input = message([stow("0010182", "GBFXT", "CN+TSTU0000014+22G1")])
   with_tool(() => {
@@ -290,6 +470,59 @@ test "breakbulk is above its flat rack, and attached equipment is never a restow
   })
 }
 
+test "a yacht on two racks is restowed whole, with what's above it" with scenarios {
+  input = message([
+    stow("0020182", "GBFXT", "CN+TSTU0000014+42G1"),
+    stow("0020382", "SGSIN", "CN+TSTU0000020+42G1"),
+    stow("0020184", "SGSIN", "CN+TSTU0000035+42P3"),
+    stow("0020384", "SGSIN", "CN+TSTU0000040+42P3"),
+    stow("0020184", "SGSIN", "BB+YACHT1"),
+    stow("0020384", "SGSIN", "BB+yacht 1"),
+    stow("0020386", "SGSIN", "BB+MAST1"),
+  ])
+  body = """
+    Bay 001
+          04   02   01   03
+      86   .    .    .  ?12?
+      84   .    .  <24> <24>
+      82   .    .  <12> <12>
+    deck ===================
+
+    Bay 003
+          04   02   01   03
+      86   .    .    .  ?12?
+      84   .    .  <24> <24>
+      82   .    .  <12> <12>
+    deck ===================
+
+    Position  Container    Type  Length      kg  From   To     Note
+    0020182   TSTU0000014  42G1   40 ft  12,000  NLRTM  GBFXT
+    0020184   TSTU0000035  42P3   40 ft  12,000  NLRTM  SGSIN
+    0020184   YACHT1       -       ? ft  12,000  NLRTM  SGSIN  kind BB
+    0020382   TSTU0000020  42G1   40 ft  12,000  NLRTM  SGSIN
+    0020384   TSTU0000040  42P3   40 ft  12,000  NLRTM  SGSIN
+    0020384   yacht 1      -       ? ft  12,000  NLRTM  SGSIN  kind BB
+    0020386   MAST1        -       ? ft  12,000  NLRTM  SGSIN  kind BB
+
+    7 units listed, 0 not placed. Known weights total 84,000 kg.
+    Segments not read: BGM (1)
+
+    GBFXT: 1 unit off, 4 restows
+      0020184 TSTU0000035 for SGSIN
+      0020184 YACHT1 for SGSIN
+      0020384 yacht 1 for SGSIN
+      0020386 MAST1 for SGSIN
+    SGSIN: 6 units off, 0 restows
+    Staying aboard: 0 units
+
+    VALID: 0 errors, 0 warnings
+
+    """
+  with_tool(() => {
+    expect run_command("--rotation GBFXT,SGSIN", input: input) == reported(exit_code: 0, body: body)
+  })
+}
+
 test "ports are compared without spaces or case, and a second call takes nothing off"
     with scenarios {
   input = message([
@@ -331,6 +564,46 @@ test "ports are compared without spaces or case, and a second call takes nothing
   with_tool(() => {
     expect run_command("--stacks --rotation 'gbfxt, SG SIN,GBFXT'", input: input)
       == reported(exit_code: 1, body: body)
+  })
+}
+
+test "the ports of the units that stay are named, so a misspelt one shows" with scenarios {
+  input = message([
+    stow("0010182", "GBFTX", "CN+TSTU0000014+22G1"),
+    stow("0010184", "SGSIN", "CN+TSTU0000020+22G1"),
+    stow("0010282", "", "CN+TSTU0000035+22G1"),
+    stow("0010382", "cn sha", "CN+TSTU0000040+22G1"),
+    stow("0010482", "CNSHA", "CN+TSTU0000056+22G1"),
+  ])
+  body = """
+    Bay 001
+          04   02   01   03
+      84   .    .  [12]   .
+      82 [12] [12] [12] [12]
+    deck ===================
+
+    Position  Container    Type  Length      kg  From   To      Note
+    0010182   TSTU0000014  22G1   20 ft  12,000  NLRTM  GBFTX
+    0010184   TSTU0000020  22G1   20 ft  12,000  NLRTM  SGSIN
+    0010282   TSTU0000035  22G1   20 ft  12,000  NLRTM  -
+    0010382   TSTU0000040  22G1   20 ft  12,000  NLRTM  cn sha
+    0010482   TSTU0000056  22G1   20 ft  12,000  NLRTM  CNSHA
+
+    5 units listed, 0 not placed. Known weights total 60,000 kg.
+    Segments not read: BGM (1)
+
+    GBFXT: 0 units off, 0 restows
+    SGSIN: 1 unit off, 0 restows
+    Staying aboard: 4 units
+      1 unit for GBFTX
+      1 unit for -
+      2 units for CNSHA
+
+    VALID: 0 errors, 0 warnings
+
+    """
+  with_tool(() => {
+    expect run_command("--rotation GBFXT,SGSIN", input: input) == reported(exit_code: 0, body: body)
   })
 }
 
@@ -380,6 +653,8 @@ test "units in a clash aren't above each other, and a rotation checks the stacks
     expect run_command("--rotation GBFXT,SGSIN", input: input) == reported(exit_code: 1, body: body)
   })
 }
+
+// --- A limit on the findings
 
 test "--max-findings counts the warnings that it leaves out, if there are any" with scenarios {
   input = message([
@@ -555,270 +830,5 @@ test "--max-findings exits with 2 unless it's a whole number up to a million" wi
       expect refused.exit_code == 2 and refused.stdout == ""
       expect refused.stderr.contains("max-findings")
     }
-  })
-}
-
-test "an EQA that's swallowed by a lost terminator is an error" with scenarios {
-  input = message([stow("0020182", "GBFXT", "CN+TSTU0000014+42P3+++4EQA+CN+TSTU0000035")])
-  body = """
-    Bay 001
-          02   01
-      82   .  <12>
-    deck =========
-
-    Bay 003
-          02   01
-      82   .  <12>
-    deck =========
-
-    Position  Container    Type  Length      kg  From   To     Note
-    0020182   TSTU0000014  42P3   40 ft  12,000  NLRTM  GBFXT
-
-    1 unit listed, 0 not placed. Known weights total 12,000 kg.
-    Segments not read: BGM (1)
-
-    error: segment 11: a terminator seems to be missing before EQA
-    INVALID: 1 error, 0 warnings
-
-    """
-  with_tool(() => {
-    expect run_command("", input: input) == reported(exit_code: 1, body: body)
-  })
-}
-
-test "a segment that isn't read can swallow an EQD, but escaped text isn't one" with scenarios {
-  input = message([
-    stow(
-      "0020182",
-      "GBFXT'FTX+AAA+++SEE EQA?+CN?+BELOW",
-      "CN+TSTU0000014+42P3'NAD+CA+EXL:172:20EQD+CN+TSTU0000020+42P3",
-    ),
-  ])
-  body = """
-    Bay 001
-          02   01
-      82   .  <12>
-    deck =========
-
-    Bay 003
-          02   01
-      82   .  <12>
-    deck =========
-
-    Position  Container    Type  Length      kg  From   To     Note
-    0020182   TSTU0000014  42P3   40 ft  12,000  NLRTM  GBFXT
-
-    1 unit listed, 0 not placed. Known weights total 12,000 kg.
-    Segments not read: BGM (1), FTX (1), NAD (1)
-
-    error: segment 13: a terminator seems to be missing before EQD
-    INVALID: 1 error, 0 warnings
-
-    """
-  with_tool(() => {
-    expect run_command("", input: input) == reported(exit_code: 1, body: body)
-  })
-}
-
-test "a small letter or a space hides no clash or duplicate" with scenarios {
-  input = message([
-    stow("0030182", "GBFXT", "CN+TSTU0000014+l5g1"),
-    stow("0050182", "GBFXT", "CN+TSTU0000020+22G1"),
-    stow("0050282", "GBFXT", "CN +TSTU0000020+ 22G1"),
-  ])
-  body = """
-    Bay 001
-          02   01
-      82   .  ?12?
-    deck =========
-
-    Bay 003
-          02   01
-      82   .  ?12?
-    deck =========
-
-    Bay 005
-          02   01
-      82 [12] XXXX
-    deck =========
-
-    Position  Container    Type  Length      kg  From   To     Note
-    0030182   TSTU0000014  L5G1   45 ft  12,000  NLRTM  GBFXT
-    0050182   TSTU0000020  22G1   20 ft  12,000  NLRTM  GBFXT
-    0050282   TSTU0000020  22G1   20 ft  12,000  NLRTM  GBFXT
-
-    3 units listed, 0 not placed. Known weights total 36,000 kg.
-    Segments not read: BGM (1)
-
-    error: segment 11: TSTU0000014 is 45 ft and needs an even bay, but is at 0030182
-    error: segment 16: clash in 0050182: TSTU0000014 (45 ft at 0030182) and TSTU0000020 (20 ft at 0050182)
-    error: segment 21: TSTU0000020 is already in the plan, at segment 16
-    INVALID: 3 errors, 0 warnings
-
-    """
-  with_tool(() => {
-    expect run_command("", input: input) == reported(exit_code: 1, body: body)
-  })
-}
-
-test "a small letter or a space makes no clash of breakbulk on a rack" with scenarios {
-  input = message([
-    stow("0020182", "GBFXT", "CN+TSTU0000014+42p3'EQA+ cn+TSTU0000020"),
-    stow("0020182", "GBFXT", "BB +CRATE1"),
-  ])
-  body = """
-    Bay 001
-          02   01
-      82   .  <24>
-    deck =========
-
-    Bay 003
-          02   01
-      82   .  <24>
-    deck =========
-
-    Position  Container    Type  Length      kg  From   To     Note
-    0020182   TSTU0000014  42P3   40 ft  12,000  NLRTM  GBFXT
-    0020182   TSTU0000020  -       ? ft       -  NLRTM  GBFXT  attached
-    0020182   CRATE1       -       ? ft  12,000  NLRTM  GBFXT  kind BB
-
-    3 units listed, 0 not placed. Known weights total 24,000 kg.
-    Segments not read: BGM (1)
-
-    VALID: 0 errors, 0 warnings
-
-    """
-  with_tool(() => {
-    expect run_command("", input: input) == reported(exit_code: 0, body: body)
-  })
-}
-
-test "a yacht on two racks is restowed whole, with what's above it" with scenarios {
-  input = message([
-    stow("0020182", "GBFXT", "CN+TSTU0000014+42G1"),
-    stow("0020382", "SGSIN", "CN+TSTU0000020+42G1"),
-    stow("0020184", "SGSIN", "CN+TSTU0000035+42P3"),
-    stow("0020384", "SGSIN", "CN+TSTU0000040+42P3"),
-    stow("0020184", "SGSIN", "BB+YACHT1"),
-    stow("0020384", "SGSIN", "BB+yacht 1"),
-    stow("0020386", "SGSIN", "BB+MAST1"),
-  ])
-  body = """
-    Bay 001
-          04   02   01   03
-      86   .    .    .  ?12?
-      84   .    .  <24> <24>
-      82   .    .  <12> <12>
-    deck ===================
-
-    Bay 003
-          04   02   01   03
-      86   .    .    .  ?12?
-      84   .    .  <24> <24>
-      82   .    .  <12> <12>
-    deck ===================
-
-    Position  Container    Type  Length      kg  From   To     Note
-    0020182   TSTU0000014  42G1   40 ft  12,000  NLRTM  GBFXT
-    0020184   TSTU0000035  42P3   40 ft  12,000  NLRTM  SGSIN
-    0020184   YACHT1       -       ? ft  12,000  NLRTM  SGSIN  kind BB
-    0020382   TSTU0000020  42G1   40 ft  12,000  NLRTM  SGSIN
-    0020384   TSTU0000040  42P3   40 ft  12,000  NLRTM  SGSIN
-    0020384   yacht 1      -       ? ft  12,000  NLRTM  SGSIN  kind BB
-    0020386   MAST1        -       ? ft  12,000  NLRTM  SGSIN  kind BB
-
-    7 units listed, 0 not placed. Known weights total 84,000 kg.
-    Segments not read: BGM (1)
-
-    GBFXT: 1 unit off, 4 restows
-      0020184 TSTU0000035 for SGSIN
-      0020184 YACHT1 for SGSIN
-      0020384 yacht 1 for SGSIN
-      0020386 MAST1 for SGSIN
-    SGSIN: 6 units off, 0 restows
-    Staying aboard: 0 units
-
-    VALID: 0 errors, 0 warnings
-
-    """
-  with_tool(() => {
-    expect run_command("--rotation GBFXT,SGSIN", input: input) == reported(exit_code: 0, body: body)
-  })
-}
-
-test "a trailer of unknown length gets a warning, and breakbulk gets none" with scenarios {
-  input = message([
-    stow("0030182", "GBFXT", "TE+TRAILER1+H2G1"),
-    stow("0050182", "GBFXT", "CN+TSTU0000014+22G1"),
-    stow("0030282", "GBFXT", "TE+TRAILER2"),
-    stow("0050282", "GBFXT", "BB+CRATE1"),
-  ])
-  body = """
-    Bay 003
-          02   01
-      82 ?12? ?12?
-    deck =========
-
-    Bay 005
-          02   01
-      82 ?12? [12]
-    deck =========
-
-    Position  Container    Type  Length      kg  From   To     Note
-    0030182   TRAILER1     H2G1    ? ft  12,000  NLRTM  GBFXT  kind TE
-    0030282   TRAILER2     -       ? ft  12,000  NLRTM  GBFXT  kind TE
-    0050182   TSTU0000014  22G1   20 ft  12,000  NLRTM  GBFXT
-    0050282   CRATE1       -       ? ft  12,000  NLRTM  GBFXT  kind BB
-
-    4 units listed, 0 not placed. Known weights total 48,000 kg.
-    Segments not read: BGM (1)
-
-    warning: segment 11: TRAILER1 has size-type "H2G1", whose length isn't known
-    warning: segment 21: TRAILER2 has size-type "", whose length isn't known
-    VALID: 0 errors, 2 warnings
-
-    """
-  with_tool(() => {
-    expect run_command("", input: input) == reported(exit_code: 0, body: body)
-  })
-}
-
-test "the ports of the units that stay are named, so a misspelt one shows" with scenarios {
-  input = message([
-    stow("0010182", "GBFTX", "CN+TSTU0000014+22G1"),
-    stow("0010184", "SGSIN", "CN+TSTU0000020+22G1"),
-    stow("0010282", "", "CN+TSTU0000035+22G1"),
-    stow("0010382", "cn sha", "CN+TSTU0000040+22G1"),
-    stow("0010482", "CNSHA", "CN+TSTU0000056+22G1"),
-  ])
-  body = """
-    Bay 001
-          04   02   01   03
-      84   .    .  [12]   .
-      82 [12] [12] [12] [12]
-    deck ===================
-
-    Position  Container    Type  Length      kg  From   To      Note
-    0010182   TSTU0000014  22G1   20 ft  12,000  NLRTM  GBFTX
-    0010184   TSTU0000020  22G1   20 ft  12,000  NLRTM  SGSIN
-    0010282   TSTU0000035  22G1   20 ft  12,000  NLRTM  -
-    0010382   TSTU0000040  22G1   20 ft  12,000  NLRTM  cn sha
-    0010482   TSTU0000056  22G1   20 ft  12,000  NLRTM  CNSHA
-
-    5 units listed, 0 not placed. Known weights total 60,000 kg.
-    Segments not read: BGM (1)
-
-    GBFXT: 0 units off, 0 restows
-    SGSIN: 1 unit off, 0 restows
-    Staying aboard: 4 units
-      1 unit for GBFTX
-      1 unit for -
-      2 units for CNSHA
-
-    VALID: 0 errors, 0 warnings
-
-    """
-  with_tool(() => {
-    expect run_command("--rotation GBFXT,SGSIN", input: input) == reported(exit_code: 0, body: body)
   })
 }
