@@ -1,5 +1,5 @@
 // These tests run the real main on a simulated machine.
-import server/scenarios { CommandResult, run_command, start_command }
+import server/scenarios { CommandResult, run_command, start_command, write_file }
 import ./samples { message, stow }
 
 const valid: Str = embed "../examples/valid.edi"
@@ -46,8 +46,10 @@ test "empty input is invalid, and a missing file exits with 2" with scenarios {
       stdout: "error: the input has no message (UNH)\nINVALID: 1 error, 0 warnings\n",
     }
 
-    expect run_command("x")
-      == CommandResult { exit_code: 2, stderr: "bayplan: \"x\": no such file or folder\n" }
+    for file in ["x", "missing.edi"] {
+      expect run_command(file)
+        == CommandResult { exit_code: 2, stderr: "bayplan: \"{file}\": no such file or folder\n" }
+    }
   })
 }
 
@@ -230,6 +232,110 @@ test "a trailer of unknown length gets a warning, and breakbulk gets none" with 
     """
   with_tool(() => {
     expect run_command("", input: input) == reported(exit_code: 0, body: body)
+  })
+}
+
+test "other delimiters, escaped and wrapped, hide no clash" with scenarios {
+  lines = [
+    "UNA>*.! ~UNB*UNOA>2*A*B*270106>0800*9~UN",
+    "H*1*BAPLIE>D>95B>UN>SMDG22~BGM**1*9~TDT*",
+    "20*7E***EXL>172>20***PXYZ>103>ZZZ>ORION~",
+    "LOC*5*NLRTM~LOC*61*GBFXT~LOC*147*0020182",
+    ">>5~MEA*WT**KGM>12000~LOC*9*NLRTM~LOC*11",
+    "*GBFXT~EQD*CN*A!*B!>C!~D!!E*42G1~LOC*147",
+    "*0030182>>5~MEA*WT**KGM>12000~LOC*9*NLRT",
+    "M~LOC*11*GBFXT~EQD*CN*TSTU0000020*22G1~U",
+    "NT*16*1~UNZ*1*9~",
+  ]
+  input = lines.map(line => "{line}\r\n").join("")
+  body = """
+    Bay 001
+          02   01
+      82   .  <12>
+    deck =========
+
+    Bay 003
+          02   01
+      82   .  XXXX
+    deck =========
+
+    Position  Container    Type  Length      kg  From   To     Note
+    0020182   A*B>C~D!E    42G1   40 ft  12,000  NLRTM  GBFXT
+    0030182   TSTU0000020  22G1   20 ft  12,000  NLRTM  GBFXT
+
+    2 units listed, 0 not placed. Known weights total 24,000 kg.
+    Segments not read: BGM (1)
+
+    warning: segment 11: A*B>C~D!E isn't four letters and seven digits
+    error: segment 16: clash in 0030182: A*B>C~D!E (40 ft at 0020182) and TSTU0000020 (20 ft at 0030182)
+    INVALID: 1 error, 1 warning
+
+    """
+  with_tool(() => {
+    expect run_command("", input: input) == reported(exit_code: 1, body: body)
+  })
+}
+
+test "a message that's cut short inside a segment still lists that segment's container"
+    with scenarios {
+  whole = message([
+    stow("0010182", "GBFXT", "CN+TSTU0000014+22G1"),
+    stow("0010282", "GBFXT", "CN+TSTU0000020+22G1"),
+  ])
+  (input, _) = whole.cut_text("'\nUNT")
+  body = """
+    Bay 001
+          02   01
+      82 [12] [12]
+    deck =========
+
+    Position  Container    Type  Length      kg  From   To     Note
+    0010182   TSTU0000014  22G1   20 ft  12,000  NLRTM  GBFXT
+    0010282   TSTU0000020  22G1   20 ft  12,000  NLRTM  GBFXT
+
+    2 units listed, 0 not placed. Known weights total 24,000 kg.
+    Segments not read: BGM (1)
+
+    error: segment 1: UNB is never closed by UNZ
+    error: segment 2: UNH is never closed by UNT
+    error: segment 16: the input ends without a terminator
+    INVALID: 3 errors, 0 warnings
+
+    """
+  with_tool(() => {
+    expect run_command("", input: input) == reported(exit_code: 1, body: body)
+  })
+}
+
+test "a verified mass replaces a declared weight, and pounds become kilograms" with scenarios {
+  input = """
+    UNB+UNOA:2+A+B+270106:0800+9'UNH+1+BAPLIE:D:95B:UN:SMDG22'BGM++1+9'
+    TDT+20+7E+++EXL:172:20+++PXYZ:103:ZZZ:ORION'LOC+5+NLRTM'LOC+61+GBFXT'
+    LOC+147+0010182::5'LOC+9+NLRTM'LOC+11+GBFXT'MEA+WT++KGM:20000'MEA+VGM++KGM:21499.5'
+    EQD+CN+TSTU0000014+22G1'
+    LOC+147+0010282::5'LOC+9+NLRTM'LOC+11+GBFXT'MEA+WT++LBR:67200'
+    EQD+CN+TSTU0000020+22G1'
+    UNT+17+1'UNZ+1+9'
+    """
+  body = """
+    Bay 001
+          02   01
+      82 [30] [22]
+    deck =========
+
+    Position  Container    Type  Length      kg  From   To     Note
+    0010182   TSTU0000014  22G1   20 ft  21,500  NLRTM  GBFXT
+    0010282   TSTU0000020  22G1   20 ft  30,481  NLRTM  GBFXT
+
+    2 units listed, 0 not placed. Known weights total 51,981 kg.
+    Segments not read: BGM (1)
+
+    VALID: 0 errors, 0 warnings
+
+    """
+  with_tool(() => {
+    write_file("plan.edi", input)
+    expect run_command("plan.edi") == reported(exit_code: 0, body: body)
   })
 }
 
@@ -651,6 +757,173 @@ test "units in a clash aren't above each other, and a rotation checks the stacks
     """
   with_tool(() => {
     expect run_command("--rotation GBFXT,SGSIN", input: input) == reported(exit_code: 1, body: body)
+  })
+}
+
+test "a second --rotation replaces the first, and a second LOC+11 is ignored" with scenarios {
+  input = message([
+    stow("0010182", "GBFXT'LOC+11+SGSIN", "CN+TSTU0000014+22G1"),
+    stow("0010184", "SGSIN", "CN+TSTU0000020+22G1"),
+  ])
+  body = """
+    Bay 001
+          02   01
+      84   .  [12]
+      82   .  [12]
+    deck =========
+
+    Position  Container    Type  Length      kg  From   To     Note
+    0010182   TSTU0000014  22G1   20 ft  12,000  NLRTM  GBFXT
+    0010184   TSTU0000020  22G1   20 ft  12,000  NLRTM  SGSIN
+
+    2 units listed, 0 not placed. Known weights total 24,000 kg.
+    Segments not read: BGM (1)
+
+    GBFXT: 1 unit off, 1 restow
+      0010184 TSTU0000020 for SGSIN
+    SGSIN: 1 unit off, 0 restows
+    Staying aboard: 0 units
+
+    VALID: 0 errors, 0 warnings
+
+    """
+  with_tool(() => {
+    expect run_command("--rotation CNSHA --rotation GBFXT,SGSIN", input: input)
+      == reported(exit_code: 0, body: body)
+  })
+}
+
+test "unrelated breakbulk under one placeholder number is one piece" with scenarios {
+  input = message([
+    stow("0010182", "GBFXT", "BB+NA"),
+    stow("0050182", "SGSIN", "BB+NA"),
+    stow("0050282", "SGSIN", "BB+CRATE1"),
+  ])
+  body = """
+    Bay 001
+          02   01
+      82   .  ?12?
+    deck =========
+
+    Bay 005
+          02   01
+      82 ?12? ?12?
+    deck =========
+
+    Position  Container  Type  Length      kg  From   To     Note
+    0010182   NA         -       ? ft  12,000  NLRTM  GBFXT  kind BB
+    0050182   NA         -       ? ft  12,000  NLRTM  SGSIN  kind BB
+    0050282   CRATE1     -       ? ft  12,000  NLRTM  SGSIN  kind BB
+
+    3 units listed, 0 not placed. Known weights total 36,000 kg.
+    Segments not read: BGM (1)
+
+    GBFXT: 1 unit off, 1 restow
+      0050182 NA for SGSIN
+    SGSIN: 2 units off, 0 restows
+    Staying aboard: 0 units
+
+    VALID: 0 errors, 0 warnings
+
+    """
+  with_tool(() => {
+    expect run_command("--rotation GBFXT,SGSIN", input: input) == reported(exit_code: 0, body: body)
+  })
+}
+
+test "a control character is replaced in the list, the restows, the ports and the findings"
+    with scenarios {
+  input = message([
+    stow("0010182", "GBFXT", "CN+TSTU0000014+22G1"),
+    stow("0010186", "cn\u{1B}sha", "TE+BOX\u{1B}1+22G1"),
+  ])
+  body = """
+    Bay 001
+          02   01
+      86   .  [12]
+      84   .    .
+      82   .  [12]
+    deck =========
+
+    Position  Container    Type  Length      kg  From   To      Note
+    0010182   TSTU0000014  22G1   20 ft  12,000  NLRTM  GBFXT
+    0010186   BOX\u{FFFD}1        22G1   20 ft  12,000  NLRTM  cn\u{FFFD}sha  kind TE
+
+    2 units listed, 0 not placed. Known weights total 24,000 kg.
+    Segments not read: BGM (1)
+
+    GBFXT: 1 unit off, 1 restow
+      0010186 BOX\u{FFFD}1 for cn\u{FFFD}sha
+    SGSIN: 0 units off, 0 restows
+    Staying aboard: 1 unit
+      1 unit for CN\u{FFFD}SHA
+
+    error: segment 16: BOX\u{FFFD}1 at 0010186 has nothing under it in bay 001
+    INVALID: 1 error, 0 warnings
+
+    """
+  with_tool(() => {
+    expect run_command("--rotation GBFXT,SGSIN", input: input) == reported(exit_code: 1, body: body)
+  })
+}
+
+test "two messages have their own calls, and no clash or duplicate between them" with scenarios {
+  input = """
+    UNB+UNOA:2+A+B+270106:0800+9'
+    UNH+1+BAPLIE:D:95B:UN:SMDG22'BGM++1+9'
+    TDT+20+7E+++EXL:172:20+++PXYZ:103:ZZZ:ORION'LOC+5+NLRTM'LOC+61+GBFXT'
+    LOC+147+0020182::5'MEA+WT++KGM:12000'LOC+9+NLRTM'LOC+11+GBFXT'EQD+CN+TSTU0000014+42G1'
+    UNT+11+1'
+    UNH+2+BAPLIE:D:95B:UN:SMDG22'BGM++1+9'
+    TDT+20+7E+++EXL:172:20+++PXYZ:103:ZZZ:ORION'LOC+5+NLRTM'LOC+61+GBFXT'
+    LOC+147+0030182::5'MEA+WT++KGM:12000'LOC+9+NLRTM'LOC+11+CNSHA'EQD+CN+TSTU0000014+22G1'
+    UNT+11+2'
+    UNZ+2+9'
+    """
+  body = """
+    Bay 001
+          02   01
+      82   .  <12>
+    deck =========
+
+    Bay 003
+          02   01
+      82   .  <12>
+    deck =========
+
+    Position  Container    Type  Length      kg  From   To     Note
+    0020182   TSTU0000014  42G1   40 ft  12,000  NLRTM  GBFXT
+
+    1 unit listed, 0 not placed. Known weights total 12,000 kg.
+    Segments not read: BGM (1)
+
+    GBFXT: 1 unit off, 0 restows
+    SGSIN: 0 units off, 0 restows
+    Staying aboard: 0 units
+
+    {title_and_legend.replace("Message 1", "Message 2")}
+
+    Bay 003
+          02   01
+      82   .  [12]
+    deck =========
+
+    Position  Container    Type  Length      kg  From   To     Note
+    0030182   TSTU0000014  22G1   20 ft  12,000  NLRTM  CNSHA
+
+    1 unit listed, 0 not placed. Known weights total 12,000 kg.
+    Segments not read: BGM (1)
+
+    GBFXT: 0 units off, 0 restows
+    SGSIN: 0 units off, 0 restows
+    Staying aboard: 1 unit
+      1 unit for CNSHA
+
+    VALID: 0 errors, 0 warnings
+
+    """
+  with_tool(() => {
+    expect run_command("--rotation GBFXT,SGSIN", input: input) == reported(exit_code: 0, body: body)
   })
 }
 
