@@ -1,4 +1,5 @@
-// Messages for the tests. Nothing here shares code with the program.
+// Messages for the tests, and ways to read their reports. Nothing here shares code with the
+// program.
 import random
 
 // What a message says about one position.
@@ -23,6 +24,25 @@ pub fn message(positions: [Stowed]) -> Text {
 
   terminators = body.replace("??", "").replace("?'", "").count("'")
   "UNB+UNOA:2+A+B+270106:0800+9'{body}UNT+{terminators + 1}+1'UNZ+1+9'".replace("'", "'\n")
+}
+
+// Reads each mark's position off the diagrams' own labels.
+pub fn drawn_marks(text: Str) -> Map<Text, Text> {
+  var marks = Map<Text, Text>()
+  for drawing in text.split_text("\n\n") {
+    if not drawing.starts_with("Bay ") { continue }
+    lines = drawing.lines()
+    for line in lines[2..] {
+      for at in 5..line.size by 5 {
+        mark = line[at..].first_bytes(4).trim()
+        if mark is not "." | "====" {
+          marks["{lines[0][4..]}{lines[1][at + 1..at + 3]}{line[2..4]}"] = mark
+        }
+      }
+    }
+  }
+
+  marks
 }
 
 pub table Piece | kind: Str | size_type: Str | feet: Int? {
