@@ -1,6 +1,7 @@
-// Messages for the tests, and ways to read their reports. Nothing here shares code with the
-// program.
+// Messages for the tests, and ways to pick out parts of their reports.
 import random
+import ./report { Extras }
+import ./rotation { Rotation }
 
 // What a message says about one position.
 pub data Stowed { position: Text, discharge_port: Text, equipment: Text, weight: Text }
@@ -43,6 +44,13 @@ pub fn drawn_marks(text: Str) -> Map<Text, Text> {
   }
 
   marks
+}
+
+// The paragraph that a rotation adds to each plan.
+pub fn printed_calls(input: Str, ports: Str) -> List<Text> {
+  rotation = Rotation.parse(ports) else panic("no port is empty")
+  text = report.build(input, Extras { rotation }).text
+  text.split_text("\n\n").filter(part => part.contains("Staying aboard")).map(part => copy part)
 }
 
 pub table Piece | kind: Str | size_type: Str | feet: Int? {
