@@ -1,5 +1,6 @@
 // Single examples, which judge the printed text alone. The models are in models/.
 import random
+import ./models/loads
 import ./samples { drawn_marks, message, stow }
 
 const valid: Str = embed "../examples/valid.edi"
@@ -297,7 +298,7 @@ fn untidy(code: Str, edit rng: random.Rng) -> Text {
 }
 
 test "spaces and small letters in kinds and size-types change nothing in a report" (seed: u32) {
-  tidy = samples.message_for(samples.random_load(seed))
+  tidy = loads.message_for(loads.random_load(seed))
   var rng = random.new(seed), input = ""
   for line in tidy.lines() {
     var fields = line.trim_suffix("'").split('+').map(field => copy field)

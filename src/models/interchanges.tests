@@ -232,7 +232,7 @@ test "any messages, sound or not, are reported as the model says" (messages: Mes
 }
 
 // Racks and breakbulk seldom meet in those messages, so these are crowded into three bays.
-table Piece    | kind: Kind       | size_type: SizeType {
+table Sort     | kind: Kind       | size_type: SizeType {
   cargo        | :breakbulk       | :absent
   lower_cargo  | :lower_breakbulk | :absent
   short_rack   | :container       | :flat_20
@@ -244,14 +244,14 @@ table Piece    | kind: Kind       | size_type: SizeType {
 }
 
 type CrowdedBay = Int where 1 <= it <= 3
-data Crowded { piece: Piece, bay: CrowdedBay, is_weighed: Bool }
-type Crowd = List<Crowded> where it.size <= 5
+data Stowed { sort: Sort, bay: CrowdedBay, is_weighed: Bool }
+type Crowd = List<Stowed> where it.size <= 5
 
 test "flat racks, breakbulk and their neighbors are reported as the model says" (crowd: Crowd) {
   groups = crowd.map(stowed => Group {
     location: :iso(stowed.bay, :deck),
     is_weighed: stowed.is_weighed,
-    first: (stowed.piece.kind, stowed.piece.size_type),
+    first: (stowed.sort.kind, stowed.sort.size_type),
     others: [],
   })
 

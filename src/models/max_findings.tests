@@ -2,7 +2,7 @@
 // the program.
 import ../report { Extras }
 import ../rotation { Rotation }
-import ../samples { message_for, random_load }
+import ./loads { message_for, random_load }
 
 fn shorten(whole: Str, limit: Size) -> Text {
   lines = whole.lines()

@@ -3,19 +3,21 @@
 import random
 import ../report { Extras }
 import ../rotation { Rotation }
-import ../samples { Port, Unit, printed_calls }
+import ../samples { printed_calls }
+import ./loads { Port, Unit }
 
 fn is_modeled_above(load: [Unit], upper: Unit, lower: Unit) -> Bool {
   upper.spaces().any(space => {
-    others = load.filter(unit => unit.spaces().has(space) and unit.piece != :breakbulk)
+    others = load.filter(unit => unit.spaces().has(space) and unit.sort != :breakbulk)
     is_on_rack =
-      upper.piece == :breakbulk and lower.piece is :short_rack | :long_rack and others == [lower]
+      upper.sort == :breakbulk and lower.sort is :short_rack | :long_rack and others == [lower]
     is_on_rack
       or lower.spaces()
         .any(((bay, row, tier)) => (bay, row) == (space.0, space.1) and tier < space.2)
   })
 }
 
+// Breakbulk is one piece if its numbers have the same `piece` here.
 table Number | written: Str | piece: Int? {
   yacht      | "YACHT1"     | 1
   untidy     | " yacht 1"   | 1
@@ -26,7 +28,7 @@ table Number | written: Str | piece: Int? {
 }
 
 fn modeled_piece(unit: Unit) -> Int? {
-  if unit.piece != :breakbulk or unit.cell is none { return none }
+  if unit.sort != :breakbulk or unit.cell is none { return none }
   Number.all.first_where(number => number.written == unit.name)?.piece
 }
 
@@ -77,8 +79,8 @@ test "a rotation adds just the model's paragraph to what --stacks prints" (
 ) {
   rotation = Rotation.parse(ports.map(call => call.written).join(","))
   for round in 0..10 {
-    load = samples.random_load(Int(seed) * 10 + round)
-    input = samples.message_for(load)
+    load = loads.random_load(Int(seed) * 10 + round)
+    input = loads.message_for(load)
     checked = report.build(input, Extras { stacks: true })
     totals_end = "Segments not read: BGM (1)\n\n"
     text = checked.text.replace(totals_end, "{totals_end}{modeled_paragraph(load, ports)}\n\n")
@@ -90,13 +92,13 @@ test "a rotation adds just the model's paragraph to what --stacks prints" (
 test "pieces of breakbulk are lifted as the model says" (seed: u32, ports: Ports) {
   var rng = random.new(seed)
   for round in 0..10 {
-    var load = samples.random_load(Int(seed) * 10 + round)
+    var load = loads.random_load(Int(seed) * 10 + round)
     for edit unit in load {
       unit.name = Number.all[rng.below(Number.all.size)].written
-      if rng.below(2) == 0 { unit.piece = :breakbulk }
+      if rng.below(2) == 0 { unit.sort = :breakbulk }
     }
 
-    expect printed_calls(samples.message_for(load), ports.map(call => call.written).join(","))
+    expect printed_calls(loads.message_for(load), ports.map(call => call.written).join(","))
       == [modeled_paragraph(load, ports)]
   }
 }

@@ -1,7 +1,7 @@
 // A model of --stacks, written from the rules in README.md and NOTES.md. It shares no code with the
 // program.
 import ../report { Extras }
-import ../samples { Unit }
+import ./loads { Unit }
 
 fn is_lower(other: Unit, space: (Int, Int, Int), by_at_most: Int = 99) -> Bool {
   other.spaces().any(((bay, row, tier)) => {
@@ -14,7 +14,7 @@ fn modeled_findings(load: [Unit], unit: Unit) -> List<Text> {
   var lines = List<Text>()
   start = "segment {unit.segment}: {unit.name} at {unit.position()}"
   for space in unit.spaces() {
-    if unit.piece == :breakbulk { continue }
+    if unit.sort == :breakbulk { continue }
     if load.any(other => is_lower(other, space, by_at_most: 2)) { continue }
     if load.any(other => is_lower(other, space)) {
       lines.push("error: {start} has nothing under it in bay 00{space.0}")
@@ -27,7 +27,7 @@ fn modeled_findings(load: [Unit], unit: Unit) -> List<Text> {
     other.is_long() and unit.spaces().any(space => is_lower(other, space, by_at_most: 2))
   })
 
-  if unit.piece.feet == 20 and base is some(other) {
+  if unit.sort.feet == 20 and base is some(other) {
     lines.push("error: {start} is 20 ft and stands on {other.name} at {other.position()}")
   }
 
@@ -36,8 +36,8 @@ fn modeled_findings(load: [Unit], unit: Unit) -> List<Text> {
 
 test "--stacks adds just the model's findings, and changes nothing above them" (seed: u32) {
   for round in 0..10 {
-    load = samples.random_load(Int(seed) * 10 + round)
-    input = samples.message_for(load)
+    load = loads.random_load(Int(seed) * 10 + round)
+    input = loads.message_for(load)
     (plain, checked) = (report.build(input), report.build(input, Extras { stacks: true }))
     var paragraphs = plain.text.split_text("\n\n").map(paragraph => copy paragraph)
     closing = paragraphs.pop() else panic("there's always a verdict")
