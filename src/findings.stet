@@ -1,5 +1,5 @@
 // What validation has to say about the input. Every stage adds to one list, and carries on.
-import printf { replace_control_chars }
+import ./display
 
 part proofs/findings
 
@@ -107,7 +107,7 @@ fn Finding.line(self) -> Text {
 
   place = if @segment is some(number) { "segment {number}: " } else { "" }
   text = "{@severity.name}: {place}{@message}"
-  safe = replace_control_chars(text)
+  safe = display.safe(text)
   proof printable_pieces_survive(text, safe)
   prove appears_at(text, if @severity == :error { "error: " } else { "warning: " }, 0)
   safe

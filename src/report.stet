@@ -1,10 +1,10 @@
 // Runs every check on an interchange, and lays out what the planner reads.
-import printf { replace_control_chars }
 import unicode
 import ./baplie { Heading, Plan }
 import ./cells { Cell }
 import ./containers { Container, code_for, name_for }
 import ./diagrams
+import ./display { or_dash }
 import ./edifact { Segment }
 import ./envelope
 import ./findings { Finding, Findings, is_printable, shows }
@@ -257,7 +257,7 @@ fn tally(findings: Findings) -> Text {
 fn title(heading: Heading) -> Text {
   ship = "{or_dash(heading.vessel)}, voyage {or_dash(heading.voyage)}"
   leg = "{or_dash(heading.departure_port)} to {or_dash(heading.next_port)}"
-  replace_control_chars("Message {or_dash(heading.reference else "")}: vessel {ship}, from {leg}")
+  display.safe("Message {or_dash(heading.reference else "")}: vessel {ship}, from {leg}")
 }
 
 fn listing(listed: [Container]) -> Text {
@@ -285,7 +285,7 @@ fn lay_out(rows: [List<Text>]) -> Text {
 
 fn can_align(columns: [Text]) -> Bool { columns.all(text => text.size <= max_aligned_size) }
 
-// format_table replaces control characters.
+// format_table makes each cell safe to show, just as display.safe_as_listed does.
 fn as_table(rows: [List<Text>]) -> Text {
   unicode.format_table(rows, [:left, :left, :left, :right, :right]).trim_end()
 }
@@ -336,7 +336,7 @@ fn summary(plan: Plan) -> Text {
   text += "Known weights total {total.text().with_commas()} kg."
   if not plan.unread.is_empty() {
     counts = plan.unread.map((label, count) => "{label} ({count.with_commas()})").join(", ")
-    text += "\nSegments not read: {replace_control_chars(counts)}"
+    text += "\nSegments not read: {display.safe(counts)}"
   }
 
   text
@@ -348,24 +348,20 @@ fn port_calls(listed: [Container], rotation: Rotation) -> Text {
   var lines = List<Text>()
   for call in voyage.calls {
     counts = "{call.units_off.with_noun("unit")} off, {call.restows.size.with_noun("restow")}"
-    lines.push("{replace_control_chars(call.port_code)}: {counts}")
+    lines.push("{display.safe(call.port_code)}: {counts}")
     for index in call.restows { lines.push(restow_line(ordered[index])) }
   }
 
   lines.push("Staying aboard: {voyage.units_staying.with_noun("unit")}")
   for label, count in rotation.staying_by_port(listed) {
-    lines.push("  {count.with_noun("unit")} for {replace_control_chars(label)}")
+    lines.push("  {count.with_noun("unit")} for {display.safe(label)}")
   }
 
   lines.join("\n")
 }
 
-// As a table's cell, an untidy name or port is shown just as it is in the list.
 fn restow_line(container: Container) -> Text {
   cell = container.cell else panic("a restow has a position")
-  as_table([["  {cell.code()} {container.name()} for {or_dash(container.discharge_port)}"]])
-}
-
-fn or_dash(text: Str) -> Text {
-  if text.is_blank() { "-" } else { text }
+  line = "  {cell.code()} {container.name()} for {or_dash(container.discharge_port)}"
+  display.safe_as_listed(line).trim_end()
 }

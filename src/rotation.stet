@@ -1,6 +1,7 @@
 // The ports that the ship calls at, and which call each unit comes off at.
 import unicode
 import ./containers { Container }
+import ./display { or_dash }
 
 // The ports are in calling order, in capitals and without spaces. One may be called at twice.
 pub type Rotation { pub readonly ports: List<Text> }
@@ -53,8 +54,6 @@ spec fn Rotation.staying_for(self, label: Text, containers: [Container]) -> Int 
   )
 }
 
-fn port_label(written: Str) -> Text {
-  if written.is_blank() { "-" } else { port_code(written) }
-}
+fn port_label(written: Str) -> Text { or_dash(port_code(written)) }
 
 fn port_code(written: Str) -> Text { unicode.upper(written.replace(" ", "")) }

@@ -1,7 +1,7 @@
 // Checks what each unit stands on. A stack is one odd bay and row, in the hold or on deck.
-import unicode
 import ./cells { Cell }
 import ./containers { Container }
+import ./display
 import ./findings { Findings }
 import ./occupancy
 
@@ -168,8 +168,7 @@ fn first_just_under(container: Container, units: Map<Cell, Size>) -> Size? {
   under.min()
 }
 
-// As a table's cell, a name with unprintable characters is shown just as it is in the list.
 fn locate(container: Container) -> Text {
   cell = container.cell else panic("a unit in a stack has a position")
-  unicode.format_table([["{container.name()} at {cell.code()}"]], []).trim_end()
+  "{display.safe_as_listed(container.name())} at {cell.code()}"
 }

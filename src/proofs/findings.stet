@@ -22,7 +22,7 @@ proof fn printable_pieces_survive(text: Text, safe: Text) {
     piece_survives(text, safe, piece)
   }
 
-  // replace_control_chars speaks of Chars, and the lemmas on UTF-8 of code points.
+  // The claims behind display.safe speak of Chars, and the lemmas on UTF-8 of code points.
   chars_are_code_points(text)
   chars_are_code_points(safe)
 }
