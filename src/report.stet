@@ -1,4 +1,4 @@
-// Runs every check on an interchange, and lays out what the planner reads.
+// Puts together what the planner reads: each plan's paragraphs, and then the findings.
 import unicode
 import ./baplie { Heading, Plan }
 import ./cells { Cell }
@@ -6,12 +6,11 @@ import ./containers { Container, code_for, name_for }
 import ./diagrams
 import ./display { or_dash }
 import ./edifact { Segment }
-import ./envelope
 import ./findings { Finding, Findings, is_printable, shows }
 import ./occupancy
 import ./restows
 import ./rotation { Rotation }
-import ./stacks
+import ./validation { Validated, validate, validate_with }
 
 part proofs/report
 
@@ -25,72 +24,12 @@ fn Extras.checks_stacks(self) -> Bool { @stacks or @rotation is not none }
 
 pub data Report { text: Text, is_valid: Bool }
 
-// The input as it was read, and all that's wrong with it. Only claims need the segments, and
-// keeping them while the report is laid out would take half as much memory again.
-data Validated { segments: ProofOnly<List<Segment>>, plans: List<Plan>, findings: Findings }
-
-spec fn holds_what_was_sent(validated: Validated) -> Bool {
-  segments = validated.segments
-  every message: Size {
-    baplie.entries_in(validated.plans, message)
-      == baplie.entries_sent(segments, segments.size, message)
-  }
-}
-
-spec fn reports_every_clash(validated: Validated) -> Bool {
-  every plan in validated.plans { occupancy.are_reported(plan.containers, validated.findings) }
-}
-
-fn validate(input: [u8]) -> Validated {
-  claim every parts: List<edifact.Part> {
-    if edifact.is_sent(input, parts) {
-      result.segments.map(segment => segment.elements) == edifact.segments_in(parts)
-    }
-  }
-
-  claim holds_what_was_sent(result) and reports_every_clash(result)
-  claim envelope.is_complete(result.segments) or result.findings.has_error()
-  claim baplie.has_whole_positions(result.segments) or result.findings.has_error()
-
-  var findings = Findings {}
-  segments = edifact.split(input, edit findings)
-  baplie.check_terminators(segments, edit findings)
-  envelope.check(segments, edit findings)
-  plans = baplie.read_plans(segments, edit findings)
-  for at, plan in plans {
-    invariant every done in plans[..at] { occupancy.are_reported(done.containers, findings) }
-
-    containers.check(plan.containers, edit findings)
-    occupancy.report_clashes(plan.containers, edit findings)
-  }
-
-  Validated { segments: proof_only(segments), plans, findings }
-}
-
-fn validate_with(input: [u8], extras: Extras) -> Validated {
-  // The extras only add findings, and with none, nothing changes.
-  claim identical(result.plans, validate(input).plans)
-  claim result.findings.extends(validate(input).findings)
-  claim extras.checks_stacks() or result.findings == validate(input).findings
-
-  claim result.findings.has_error()
-    == (validate(input).findings.has_error()
-      or extras.checks_stacks() and any plan in result.plans { stacks.has_fault(plan.containers) })
-
-  var validated = validate(input)
-  if extras.checks_stacks() {
-    for plan in validated.plans { stacks.check(plan.containers, edit validated.findings) }
-  }
-
-  validated
-}
-
 spec fn prints(text: Text, finding: Finding) -> Bool {
   any line: Text { text.contains(line) and shows(line, finding) }
 }
 
 pub fn build(input: [u8], extras: Extras = Extras {}) -> Report {
-  spec found = validate_with(input, extras).findings
+  spec found = validate_with(input, extras.checks_stacks()).findings
   claim result.is_valid == not found.has_error()
   claim if result.is_valid { baplie.has_whole_positions(validate(input).segments) }
   claim every finding in found.all {
@@ -114,7 +53,7 @@ pub fn build(input: [u8], extras: Extras = Extras {}) -> Report {
     result.text.contains(drawing)
   }
 
-  validated = validate_with(input, extras)
+  validated = validate_with(input, extras.checks_stacks())
   var paragraphs = List<Text>()
   for at, plan in validated.plans {
     invariant every done in validated.plans[..at] {
@@ -144,7 +83,7 @@ pub proof fn limit_keeps_the_verdict(input: [u8], extras: Extras, limit: Size) {
 
   claim if build(input, unlimited) returns whole {
     if build(input, limited) returns short {
-      last_line = verdict(validate_with(input, unlimited).findings) + "\n"
+      last_line = verdict(validate_with(input, extras.checks_stacks()).findings) + "\n"
       short.is_valid == whole.is_valid
         and short.text.ends_with(last_line)
         and whole.text.ends_with(last_line)

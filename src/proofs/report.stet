@@ -30,7 +30,7 @@ proof fn clash_is_an_error(
 ) {
   spec segments = validated.segments
 
-  require holds_what_was_sent(validated) and reports_every_clash(validated)
+  require validation.holds_what_was_sent(validated) and validation.reports_every_clash(validated)
   require are_side_by_side(segments, long, twenty, long_at, twenty_at)
 
   claim any finding in validated.findings.all {
