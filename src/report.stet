@@ -1,18 +1,15 @@
 // Puts together what the planner reads: each plan's paragraphs, and then the findings.
 import unicode
 import ./baplie { Heading, Plan }
-import ./cells { Cell }
 import ./containers { Container, code_for, name_for }
 import ./diagrams
 import ./display { or_dash }
-import ./edifact { Segment }
 import ./findings { Finding, Findings, is_printable, shows }
-import ./occupancy
 import ./restows
 import ./rotation { Rotation }
 import ./validation { Validated, validate, validate_with }
 
-part proofs/report
+part specs/report, proofs/report
 
 const max_aligned_size = 60  // In bytes. No listed field of a sound message comes near it.
 
@@ -75,77 +72,6 @@ pub fn build(input: [u8], extras: Extras = Extras {}) -> Report {
   paragraphs.push(closing(validated.findings, extras.max_findings))
   proof joined_contains_each(paragraphs, "\n\n")
   Report { text: paragraphs.join("\n\n") + "\n", is_valid: validated.findings.count(:error) == 0 }
-}
-
-pub proof fn limit_keeps_the_verdict(input: [u8], extras: Extras, limit: Size) {
-  spec unlimited = Extras { ..extras, max_findings: none }
-  spec limited = Extras { ..extras, max_findings: limit }
-
-  claim if build(input, unlimited) returns whole {
-    if build(input, limited) returns short {
-      last_line = verdict(validate_with(input, extras.checks_stacks()).findings) + "\n"
-      short.is_valid == whole.is_valid
-        and short.text.ends_with(last_line)
-        and whole.text.ends_with(last_line)
-    }
-  }
-}
-
-// The specification's rule, from the segments that were sent to the text that's printed.
-pub proof fn long_beside_twenty_is_printed(
-  input: [u8],
-  extras: Extras,
-  long: Size,
-  twenty: Size,
-  long_at: Cell,
-  twenty_at: Cell,
-) {
-  spec segments = validate(input).segments
-
-  require are_side_by_side(segments, long, twenty, long_at, twenty_at)
-
-  claim if build(input, extras) returns report {
-    not report.is_valid and any line: Text {
-      report.text.contains(line)
-        and not line.has('\n')
-        and line.contains("error: ")
-        and quotes(line, segments[long].field(2))
-        and quotes(line, segments[twenty].field(2))
-    }
-  }
-
-  clash_is_an_error(validate(input), long, twenty, long_at, twenty_at)
-}
-
-spec fn are_side_by_side(
-  segments: [Segment],
-  long: Size,
-  twenty: Size,
-  long_at: Cell,
-  twenty_at: Cell,
-) -> Bool {
-  long < segments.size
-    and twenty < segments.size
-    and stows(segments, long, long_at)
-    and stows(segments, twenty, twenty_at)
-    and cells.is_long_type(code_for(segments[long].field(3)))
-    and code_for(segments[twenty].field(3)).starts_with("2")
-    and baplie.message_at(segments, long) == baplie.message_at(segments, twenty)
-    and cells.adjoins(long_at, twenty_at)
-}
-
-// The segment at `at` is an EQD, under a LOC+147 for this cell.
-spec fn stows(segments: [Segment], at: Size, cell: Cell) -> Bool {
-  require at < segments.size
-
-  segments[at].tag() == "EQD"
-    and baplie.position_at(segments, at) is some(position)
-    and baplie.cell_at(position) == cell
-}
-
-// A number is printed just as it was sent, unless it's blank or has other than printable ASCII.
-spec fn quotes(line: Text, number: Str) -> Bool {
-  number.is_blank() or not is_printable(number) or line.contains(number)
 }
 
 fn closing(findings: Findings, max_findings: Size?) -> Text {

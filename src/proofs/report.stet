@@ -1,6 +1,8 @@
 // The steps that carry a clash from its segments to the printed text.
 part of report
 
+import ../occupancy
+
 proof fn joined_contains_each(lines: [[u8]], separator: [u8]) {
   claim every line in lines { lines.join(separator).contains(line) }
 }
