@@ -1,17 +1,15 @@
 // Puts together what the planner reads: each plan's paragraphs, and then the findings.
-import unicode
-import ./baplie { Heading, Plan }
-import ./containers { Container, code_for, name_for }
+import ./baplie { Heading }
+import ./containers { Container, code_for }
 import ./diagrams
 import ./display { or_dash }
 import ./findings { Finding, Findings, is_printable, shows }
+import ./listing
 import ./restows
 import ./rotation { Rotation }
 import ./validation { Validated, validate, validate_with }
 
 part specs/report, proofs/report
-
-const max_aligned_size = 60  // In bytes. No listed field of a sound message comes near it.
 
 // What's only done if it's asked for. That includes the stacks, since a plan of one carrier's cargo
 // has gaps.
@@ -36,7 +34,7 @@ pub fn build(input: [u8], extras: Extras = Extras {}) -> Report {
   claim result.text.ends_with(verdict(found) + "\n")
   claim result.text.ends_with(closing(found, extras.max_findings) + "\n")
   claim every plan in validate(input).plans {
-    plan.containers.is_empty() or result.text.contains(listing(plan.containers))
+    plan.containers.is_empty() or result.text.contains(listing.list(plan.containers))
   }
 
   // Whatever the extras, it has every diagram and clash that it has without them. Only a limit can
@@ -54,7 +52,7 @@ pub fn build(input: [u8], extras: Extras = Extras {}) -> Report {
   var paragraphs = List<Text>()
   for at, plan in validated.plans {
     invariant every done in validated.plans[..at] {
-      done.containers.is_empty() or paragraphs.has(listing(done.containers))
+      done.containers.is_empty() or paragraphs.has(listing.list(done.containers))
     }
 
     invariant every done in validated.plans[..at], drawing in diagrams.draw(done.containers) {
@@ -63,8 +61,8 @@ pub fn build(input: [u8], extras: Extras = Extras {}) -> Report {
 
     paragraphs.push(title(plan.heading))
     paragraphs.append(diagrams.draw(plan.containers))
-    if not plan.containers.is_empty() { paragraphs.push(listing(plan.containers)) }
-    paragraphs.push(summary(plan))
+    if not plan.containers.is_empty() { paragraphs.push(listing.list(plan.containers)) }
+    paragraphs.push(listing.totals(plan))
     if extras.rotation is some(rotation) { paragraphs.push(port_calls(plan.containers, rotation)) }
   }
 
@@ -125,90 +123,8 @@ fn title(heading: Heading) -> Text {
   display.safe("Message {or_dash(heading.reference else "")}: vessel {ship}, from {leg}")
 }
 
-fn listing(listed: [Container]) -> Text {
-  var rows: List<List<Text>> = [
-    ["Position", "Container", "Type", "Length", "kg", "From", "To", "Note"],
-  ]
-  rows.append(rows_for(listed))
-  lay_out(rows)
-}
-
-// A row with an overlong field isn't lined up, since all the others would be padded to its width.
-fn lay_out(rows: [List<Text>]) -> Text {
-  aligned = as_table(rows.filter(columns => can_align(columns)))
-  var aligned_lines = aligned.split('\n'), lines = List<Text>()
-  for columns in rows {
-    if can_align(columns) {
-      lines.push(aligned_lines.next() else panic("a table has a line for each row"))
-    } else {
-      lines.push(as_table([columns]))
-    }
-  }
-
-  lines.join("\n")
-}
-
-fn can_align(columns: [Text]) -> Bool { columns.all(text => text.size <= max_aligned_size) }
-
-// format_table makes each cell safe to show, just as display.safe_as_listed does.
-fn as_table(rows: [List<Text>]) -> Text {
-  unicode.format_table(rows, [:left, :left, :left, :right, :right]).trim_end()
-}
-
-fn rows_for(listed: [Container]) -> List<List<Text>> {
-  // Each container has exactly one row, which names it.
-  claim is_permutation(
-    result.map(columns => (columns.get(1) else "").bytes),
-    listed.map(container => name_for(container.number, container.segment)),
-  )
-
-  ordered = listed.sorted_by(container => list_order(container))
-  ordered.map(container => row(container))
-}
-
-// Containers with no readable position come last.
-fn list_order(container: Container) -> (Bool, Text) {
-  (container.cell is none, container.cell?.code() else "")
-}
-
-fn row(container: Container) -> List<Text> {
-  var notes = List<Text>()
-  if container.kind != "CN" { notes.push("kind {container.kind}") }
-  if container.is_attached { notes.push("attached") }
-  if container.cell is none { notes.push("NOT PLACED") }
-
-  [
-    container.cell?.code() else or_dash(container.position),
-    container.name(),
-    or_dash(container.size_type),
-    container.length().label,
-    container.kilograms?.with_commas() else "-",
-    or_dash(container.load_port),
-    or_dash(container.discharge_port),
-    notes.join(", "),
-  ]
-}
-
-fn summary(plan: Plan) -> Text {
-  var total: i128 = 0
-  for kilograms in plan.containers.filter_map(container => container.kilograms) {
-    total += kilograms
-  }
-
-  unplaced = plan.containers.count(container => container.cell is none)
-  var text =
-    "{plan.containers.size.with_noun("unit")} listed, {unplaced.with_commas()} not placed. "
-  text += "Known weights total {total.text().with_commas()} kg."
-  if not plan.unread.is_empty() {
-    counts = plan.unread.map((label, count) => "{label} ({count.with_commas()})").join(", ")
-    text += "\nSegments not read: {display.safe(counts)}"
-  }
-
-  text
-}
-
 fn port_calls(listed: [Container], rotation: Rotation) -> Text {
-  ordered = listed.sorted_by(container => list_order(container))
+  ordered = listed.sorted_by(container => listing.list_order(container))
   voyage = restows.follow(ordered, rotation)
   var lines = List<Text>()
   for call in voyage.calls {
