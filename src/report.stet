@@ -1,13 +1,14 @@
 // Puts together what the planner reads: each plan's paragraphs, and then the findings.
 import ./baplie { Heading }
-import ./containers { Container, code_for }
+import ./closing { prints }
+import ./containers { Container }
 import ./diagrams
 import ./display { or_dash }
-import ./findings { Finding, Findings, is_printable, shows }
 import ./listing
+import ./proofs/joining { joined_contains_each }
 import ./restows
 import ./rotation { Rotation }
-import ./validation { Validated, validate, validate_with }
+import ./validation { validate, validate_with }
 
 part specs/report, proofs/report
 
@@ -19,10 +20,6 @@ fn Extras.checks_stacks(self) -> Bool { @stacks or @rotation is not none }
 
 pub data Report { text: Text, is_valid: Bool }
 
-spec fn prints(text: Text, finding: Finding) -> Bool {
-  any line: Text { text.contains(line) and shows(line, finding) }
-}
-
 pub fn build(input: [u8], extras: Extras = Extras {}) -> Report {
   spec found = validate_with(input, extras.checks_stacks()).findings
   claim result.is_valid == not found.has_error()
@@ -31,8 +28,8 @@ pub fn build(input: [u8], extras: Extras = Extras {}) -> Report {
     if extras.max_findings is none or finding.is_clash { prints(result.text, finding) }
   }
 
-  claim result.text.ends_with(verdict(found) + "\n")
-  claim result.text.ends_with(closing(found, extras.max_findings) + "\n")
+  claim result.text.ends_with(closing.verdict(found) + "\n")
+  claim result.text.ends_with(closing.lay_out(found, extras.max_findings) + "\n")
   claim every plan in validate(input).plans {
     plan.containers.is_empty() or result.text.contains(listing.list(plan.containers))
   }
@@ -67,54 +64,9 @@ pub fn build(input: [u8], extras: Extras = Extras {}) -> Report {
   }
 
   // The findings come last, so that they're still on the screen after a long plan.
-  paragraphs.push(closing(validated.findings, extras.max_findings))
+  paragraphs.push(closing.lay_out(validated.findings, extras.max_findings))
   proof joined_contains_each(paragraphs, "\n\n")
   Report { text: paragraphs.join("\n\n") + "\n", is_valid: validated.findings.count(:error) == 0 }
-}
-
-fn closing(findings: Findings, max_findings: Size?) -> Text {
-  claim every finding in findings.all {
-    if max_findings is none or finding.is_clash { prints(result, finding) }
-  }
-
-  claim result.ends_with(verdict(findings))
-  claim if max_findings is some(limit) {
-    result == (shortened(findings, limit) + [verdict(findings)]).join("\n")
-  }
-
-  var lines = if max_findings is some(limit) {
-    shortened(findings, limit)
-  } else {
-    findings.lines()
-  }
-
-  lines.push(verdict(findings))
-  proof joined_contains_each(lines, "\n")
-  lines.join("\n")
-}
-
-fn shortened(findings: Findings, limit: Size) -> List<Text> {
-  // There's a line for each finding that's shown, and then one that counts any others.
-  spec shown = findings.choose(limit).shown
-  spec hidden = findings.choose(limit).hidden
-  claim result
-    == shown.lines() + if hidden.all.is_empty() { [] } else { ["Not shown: " + tally(hidden)] }
-
-  choice = findings.choose(limit)
-  var lines = choice.shown.lines()
-  if not choice.hidden.all.is_empty() { lines.push("Not shown: {tally(choice.hidden)}") }
-  lines
-}
-
-fn verdict(findings: Findings) -> Text {
-  claim result.starts_with(if findings.has_error() { "INVALID: " } else { "VALID: " })
-
-  word = if findings.count(:error) == 0 { "VALID" } else { "INVALID" }
-  "{word}: {tally(findings)}"
-}
-
-fn tally(findings: Findings) -> Text {
-  "{findings.count(:error).with_noun("error")}, {findings.count(:warning).with_noun("warning")}"
 }
 
 fn title(heading: Heading) -> Text {

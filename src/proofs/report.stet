@@ -2,10 +2,7 @@
 part of report
 
 import ../occupancy
-
-proof fn joined_contains_each(lines: [[u8]], separator: [u8]) {
-  claim every line in lines { lines.join(separator).contains(line) }
-}
+import ../validation { Validated }
 
 // Returns where an EQD segment's container is in its plan.
 spec fn index_in_plan(validated: Validated, at: Size) -> Int {

@@ -2,7 +2,9 @@
 part of report
 
 import ../cells { Cell }
+import ../containers { code_for }
 import ../edifact { Segment }
+import ../findings { is_printable }
 
 // The rule in SPEC.md, from the segments that were sent to the text that's printed.
 pub proof fn long_beside_twenty_is_printed(
@@ -67,7 +69,7 @@ pub proof fn limit_keeps_the_verdict(input: [u8], extras: Extras, limit: Size) {
 
   claim if build(input, unlimited) returns whole {
     if build(input, limited) returns short {
-      last_line = verdict(validate_with(input, extras.checks_stacks()).findings) + "\n"
+      last_line = closing.verdict(validate_with(input, extras.checks_stacks()).findings) + "\n"
       short.is_valid == whole.is_valid
         and short.text.ends_with(last_line)
         and whole.text.ends_with(last_line)
