@@ -4,7 +4,7 @@ import ./containers { Container, as_code, code_for }
 import ./occupancy
 import ./rotation { Rotation }
 
-part proofs/restows
+part specs/restows, proofs/restows
 
 // `restows` has indexes of containers, in rising order.
 pub data Call { port_code: Text, units_off: Int, restows: List<Size> }
@@ -20,69 +20,11 @@ data Footing { group: Group, level: Int }
 
 data Unit { off_at: Size?, footings: List<Footing> }
 
-spec fn is_above(containers: [Container], upper: Container, lower: Container) -> Bool {
-  any high: Cell, low: Cell {
-    occupancy.occupies(upper, high)
-      and occupancy.occupies(lower, low)
-      and is_above_in(containers, upper, high, lower, low)
-  }
-}
-
-// The two are in the spaces `high` and `low`.
-spec fn is_above_in(
-  containers: [Container],
-  upper: Container,
-  high: Cell,
-  lower: Container,
-  low: Cell,
-) -> Bool {
-  if high == low {
-    upper.is_breakbulk() and lower.is_flat_rack() and occupancy.is_loaded_rack(containers, low)
-  } else {
-    high.bay == low.bay and high.row == low.row and high.tier > low.tier
-  }
-}
-
 fn is_part(container: Container) -> Bool {
   container.is_breakbulk()
     and not container.is_attached
     and container.cell is not none
     and not container.number.is_blank()
-}
-
-spec fn are_one_piece(a: Container, b: Container) -> Bool {
-  is_part(a) and is_part(b) and code_for(a.number) == code_for(b.number)
-}
-
-spec fn goes_with(containers: [Container], other: Container, lifted: Container) -> Bool {
-  is_above(containers, other, lifted) or are_one_piece(other, lifted)
-}
-
-// With these restows, nothing that's left in place is above a lifted unit, or in one piece with it.
-spec fn are_enough(containers: [Container], off_at: [Size?], call: Int, restows: [Size]) -> Bool {
-  require off_at.size == containers.size
-
-  every lifted in 0..containers.size, other in 0..containers.size {
-    if (off_at[lifted] == call or restows.has(lifted))
-        and (off_at[other] else call + 1) > call
-        and goes_with(containers, containers[other], containers[lifted]) {
-      restows.has(other)
-    }
-  }
-}
-
-// Nothing would be enough without each of these. It wouldn't do to give each a reason, since the
-// parts of a piece could account for each other.
-spec fn are_needed(containers: [Container], off_at: [Size?], call: Int, restows: [Size]) -> Bool {
-  require off_at.size == containers.size
-
-  every index in restows, others: List<Size> {
-    if are_enough(containers, off_at, call, others) { others.has(index) }
-  }
-}
-
-spec fn is_rising(indexes: [Size]) -> Bool {
-  every i in 0..indexes.size, j in 0..i { indexes[j] < indexes[i] }
 }
 
 pub fn follow(containers: [Container], rotation: Rotation) -> Voyage {
@@ -99,7 +41,7 @@ pub fn follow(containers: [Container], rotation: Rotation) -> Voyage {
 
   claim every at, call in result.calls {
     are_enough(containers, off_at, at, call.restows)
-      and are_needed(containers, off_at, at, call.restows)
+      and are_fewest(containers, off_at, at, call.restows)
   }
 
   // What's aboard of a piece is lifted whole or not at all.
@@ -122,7 +64,7 @@ pub fn follow(containers: [Container], rotation: Rotation) -> Voyage {
       == units.count(unit => not unit.stays_after(call - 1))
 
     invariant every at, done in calls { are_enough(containers, off_at, at, done.restows) }
-    invariant every at, done in calls { are_needed(containers, off_at, at, done.restows) }
+    invariant every at, done in calls { are_fewest(containers, off_at, at, done.restows) }
 
     units_off = units.count(unit => unit.off_at == call)
     restows = restows_at(units, members, call)

@@ -128,5 +128,5 @@ proof fn units_stand_for_containers(
 ) {
   require stand_for(units, containers, off_at), are_restows(units, call, restows)
   claim are_enough(containers, off_at, call, restows)
-    and are_needed(containers, off_at, call, restows)
+    and are_fewest(containers, off_at, call, restows)
 }
