@@ -10,23 +10,6 @@ part specs/restows, proofs/restows
 pub data Call { port_code: Text, units_off: Int, restows: List<Size> }
 pub data Voyage { calls: List<Call>, units_staying: Int }
 
-// Units that may lift each other: those in one odd bay and row, through both the hold and the deck,
-// or the parts of the piece of breakbulk that has this number.
-type Group = column(Bay, Row) | piece(Text)
-
-// Where a unit is in one group. In a column, each tier has two levels, so that breakbulk is above
-// its rack. A piece has just one.
-data Footing { group: Group, level: Int }
-
-data Unit { off_at: Size?, footings: List<Footing> }
-
-fn is_part(container: Container) -> Bool {
-  container.is_breakbulk()
-    and not container.is_attached
-    and container.cell is not none
-    and not container.number.is_blank()
-}
-
 pub fn follow(containers: [Container], rotation: Rotation) -> Voyage {
   spec off_at = containers.map(container => rotation.first_call_at(container.discharge_port))
 
@@ -55,8 +38,8 @@ pub fn follow(containers: [Container], rotation: Rotation) -> Voyage {
 
   claim every call in result.calls { is_rising(call.restows) }
 
-  units = as_units(containers, rotation)
-  members = by_group(units)
+  ship = Ship.new(as_units(containers, rotation))
+  units = ship.units
   var calls = List<Call>()
   for call, port_code in rotation.ports {
     invariant calls.size == call
@@ -67,7 +50,7 @@ pub fn follow(containers: [Container], rotation: Rotation) -> Voyage {
     invariant every at, done in calls { are_fewest(containers, off_at, at, done.restows) }
 
     units_off = units.count(unit => unit.off_at == call)
-    restows = restows_at(units, members, call)
+    restows = restows_at(ship, call)
     proof units_stand_for_containers(containers, off_at, units, call, restows)
     calls.push(Call { port_code, units_off, restows })
   }
@@ -86,6 +69,18 @@ pub proof fn staying_counts_add_up(sent: [Container], ordered: [Container], rota
   }
 }
 
+// One odd bay and row, through both the hold and the deck.
+data Column { bay: Bay, row: Row }
+
+// Where a unit is in one column. Each tier has two levels, so that breakbulk is above its rack.
+data Footing { column: Column, level: Size }
+
+// All that the search needs to know of a container. `piece` is the number of the piece of breakbulk
+// that it's part of.
+data Unit { off_at: Size?, footings: List<Footing>, piece: Text? }
+
+fn Unit.stays_after(self, call: Int) -> Bool { not (@off_at is some(off) and off <= call) }
+
 fn as_units(containers: [Container], rotation: Rotation) -> List<Unit> {
   claim result.size == containers.size
   claim result.map(unit => unit.off_at)
@@ -95,7 +90,7 @@ fn as_units(containers: [Container], rotation: Rotation) -> List<Unit> {
   }
 
   claim every lifted in 0..result.size, other in 0..result.size {
-    any_lifts(result[lifted].footings, result[other].footings)
+    result[lifted].lifts(result[other])
       == goes_with(containers, containers[other], containers[lifted])
   }
 
@@ -103,20 +98,14 @@ fn as_units(containers: [Container], rotation: Rotation) -> List<Unit> {
   units = containers.map(container => Unit {
     off_at: rotation.first_call_at(container.discharge_port),
     footings: footings_of(container, clashes),
+    piece: piece_of(container),
   })
 
   prove every lifted in 0..units.size, other in 0..units.size {
-    any_lifts(units[lifted].footings, units[other].footings)
+    units[lifted].lifts(units[other])
       == goes_with(containers, containers[other], containers[lifted])
   } by {
-    footings_say_what_goes(
-      containers,
-      clashes,
-      lifted,
-      units[lifted].footings,
-      other,
-      units[other].footings,
-    )
+    units_say_what_goes(containers, clashes, lifted, units[lifted], other, units[other])
   }
 
   units
@@ -125,126 +114,200 @@ fn as_units(containers: [Container], rotation: Rotation) -> List<Unit> {
 fn footings_of(container: Container, clashes: Map<Cell, List<Size>>) -> List<Footing> {
   claim are_footings(result, container, clashes)
 
-  var footings = occupancy.spaces_of(container).map(space => footing_in(space, container, clashes))
-  if is_part(container) {
-    footings.push(Footing { group: :piece(as_code(container.number)), level: 0 })
-  }
-
-  footings
+  occupancy.spaces_of(container).map(space => footing_in(space, container, clashes))
 }
 
 fn footing_in(space: Cell, container: Container, clashes: Map<Cell, List<Size>>) -> Footing {
   is_on_top = container.is_breakbulk() and not clashes.has(space)
   Footing {
-    group: :column(space.bay, space.row),
+    column: Column { bay: space.bay, row: space.row },
     level: 2 * space.tier + if is_on_top { 1 } else { 0 },
   }
 }
 
-// Returns the indexes of the units in each group.
-fn by_group(units: [Unit]) -> Map<Group, List<Size>> {
-  claim has_members(result, units)
+fn piece_of(container: Container) -> Text? {
+  claim is_piece_of(result, container)
 
-  var members = Map<Group, List<Size>>()
+  if is_part(container) { as_code(container.number) } else { none }
+}
+
+fn is_part(container: Container) -> Bool {
+  container.is_breakbulk()
+    and not container.is_attached
+    and container.cell is not none
+    and not container.number.is_blank()
+}
+
+// A unit, by its index, as one of those in a column.
+data Occupant { index: Size, level: Size }
+
+// The units, with what's in each column from the top down, and the indexes of each piece's parts.
+type Ship { units: List<Unit>, columns: Map<Column, List<Occupant>>, pieces: Map<Text, List<Size>> }
+  claim are_columns(@columns, @units) and are_pieces(@pieces, @units)
+  claim every _, occupants in @columns { is_top_down(occupants) }
+
+fn Ship.new(take units: List<Unit>) -> Ship {
+  claim identical(result.units, units)
+
+  var columns = by_column(units)
+  for _, edit occupants in columns {
+    invariant are_columns(columns, units)
+    invariant every column, done in columns { _rest.has(column) or is_top_down(done) }
+
+    sort_top_down(edit occupants)
+  }
+
+  pieces = by_piece(units)
+  Ship { units, columns, pieces }
+}
+
+fn sort_top_down(edit occupants: List<Occupant>) {
+  claim is_top_down(occupants) and is_permutation(occupants, old occupants)
+
+  occupants.sort_by_int(occupant => -occupant.level)
+}
+
+fn by_column(units: [Unit]) -> Map<Column, List<Occupant>> {
+  claim are_columns(result, units)
+
+  var columns = Map<Column, List<Occupant>>()
   for index, unit in units {
-    invariant has_members(members, units[..index])
+    invariant are_columns(columns, units[..index])
 
     for at, footing in unit.footings {
-      invariant has_members(members, units[..index])
-      invariant every done in unit.footings[..at] { is_member(members, done.group, index) }
+      invariant every other: Int, place: Footing {
+        is_in_column(columns, other, place)
+          == (has_footing(units[..index], other, place)
+            or other == index and unit.footings[..at].has(place))
+      }
 
-      members.get_or_insert(footing.group, []).push(index)
+      columns.get_or_insert(footing.column, []).push(Occupant { index, level: footing.level })
     }
   }
 
-  members
+  columns
 }
 
-// The restows that have been found at one call, and the footings of those and the units coming off.
-data Search { restows: Set<Size> = Set(), lifted: List<Footing> = [] }
+fn by_piece(units: [Unit]) -> Map<Text, List<Size>> {
+  claim are_pieces(result, units)
 
-// A part may lift one that's lower than itself, so this searches out from the units that come off.
-fn restows_at(units: [Unit], members: Map<Group, List<Size>>, call: Size) -> List<Size> {
-  proved require has_members(members, units)
-  claim are_restows(units, call, result)
+  var pieces = Map<Text, List<Size>>()
+  for index, unit in units {
+    invariant are_pieces(pieces, units[..index])
+
+    if unit.piece is some(piece) { pieces.get_or_insert(piece, []).push(index) }
+  }
+
+  pieces
+}
+
+// The search at one call. It remembers where it has looked, so that a crowded column or a large
+// piece isn't gone through again for each of its units.
+data Search {
+  call: Size,
+  lifted: List<Size> = [],  // the units that come off, and then the restows as they're found
+  restows: Set<Size> = Set(),
+  depths: Map<Column, Size> = Map(),  // how many occupants, from the top, have been looked at
+  lifted_pieces: Set<Text> = Set(),
+}
+
+// A lifted unit lifts all that's above it, and the rest of its piece. Another part may be lower
+// than the first, so one pass from the bottom up wouldn't do. This takes each lifted unit in turn,
+// starting with those that come off, until there are no more.
+fn restows_at(ship: Ship, call: Size) -> List<Size> {
+  claim clears_the_way(ship.units, call, result)
+  claim every index in result { is_unavoidable(ship.units, call, index) }
   claim is_rising(result)
 
-  var search = Search.new(units, call), lowest_cleared = Map<Group, Int>(), done = 0
+  var search = Search.new(ship, call), done = 0
   while done < search.lifted.size {
-    invariant search.is_sound(units, call)
-    invariant every at in 0..done { is_covered(search.lifted[at], lowest_cleared) }
-    invariant every footing: Footing {
-      if is_covered(footing, lowest_cleared) { search.has_cleared(units, call, footing) }
-    }
+    invariant search.call == call and search.is_sound(ship)
+    invariant every index in search.lifted[..done] { search.has_freed(ship, index) }
 
-    footing = search.lifted[done]
+    search.free(ship, search.lifted[done])
     done += 1
-
-    // A footing lifts no more than one at or below it did, so a crowded group isn't searched again
-    // for each of its units.
-    if is_covered(footing, lowest_cleared) { continue }
-
-    search.lift_neighbors(units, call, footing, members[footing.group])
-    lowest_cleared[footing.group] = footing.level
   }
 
   search.restows.keys().sorted()
 }
 
-fn is_covered(footing: Footing, levels: Map<Group, Int>) -> Bool {
-  levels.get(footing.group) is some(level) and level <= footing.level
-}
+fn Search.new(ship: Ship, call: Size) -> Search {
+  claim result.call == call and result.is_sound(ship)
 
-fn Search.new(units: [Unit], call: Size) -> Search {
-  claim result.is_sound(units, call)
-
-  var search = Search {}
-  for at, unit in units {
-    invariant every done in units[..at], footing in done.footings {
-      if done.off_at == call { search.lifted.has(footing) }
+  var lifted = List<Size>()
+  for index, unit in ship.units {
+    invariant every other: Size {
+      lifted.has(other) == (other < index and ship.units[other].off_at == call)
     }
 
-    invariant every footing in search.lifted { has_to_rise(units, call, footing) }
-
-    if unit.off_at == call { search.lifted.extend(unit.footings) }
+    if unit.off_at == call { lifted.push(index) }
   }
 
-  search
+  Search { call, lifted }
 }
 
-// Makes a restow of each of a footing's neighbors that has to move with it.
-fn Search.lift_neighbors(
-  edit self,
-  units: [Unit],
-  call: Size,
-  footing: Footing,
-  neighbors: [Size],
-) {
-  proved require @is_sound(units, call) and has_to_rise(units, call, footing)
-  claim @is_sound(units, call) and @extends(old self)
-  claim every index, unit in units {
-    if neighbors.has(index) and unit.must_move(call, footing) { @restows.has(index) }
+// Lifts all that has to move for the unit at `index` to be lifted.
+fn Search.free(edit self, ship: Ship, index: Size) {
+  proved require @is_sound(ship) and @lifted.has(index)
+  claim @is_sound(ship) and @extends(old self) and @has_freed(ship, index)
+
+  unit = ship.units[index]
+  for at, footing in unit.footings {
+    invariant @is_sound(ship) and @extends(old self)
+    invariant every done in unit.footings[..at] { @has_lifted_above(ship, done) }
+
+    @lift_above(ship, footing)
   }
 
-  for at, index in neighbors {
-    invariant @is_sound(units, call) and @extends(old self)
-    invariant every done, unit in units {
-      if neighbors[..at].has(done) and unit.must_move(call, footing) { @restows.has(done) }
-    }
+  if unit.piece is some(piece) { @lift_piece(ship, piece) }
+}
 
-    if units[index].must_move(call, footing) and not @restows.has(index) {
-      @restows.add(index)
-      @lifted.extend(units[index].footings)
-    }
+fn Search.lift_above(edit self, ship: Ship, footing: Footing) {
+  proved require @is_sound(ship)
+    and any index in @lifted { has_footing(ship.units, index, footing) }
+  claim @is_sound(ship) and @extends(old self) and @has_lifted_above(ship, footing)
+
+  occupants = ship.columns[footing.column]
+  var depth = @depths.get(footing.column) else 0
+  while depth < occupants.size and occupants[depth].level > footing.level {
+    invariant @is_sound(ship) and @extends(old self)
+    invariant depth <= occupants.size
+    invariant every done in occupants[..depth] { @is_out_of_the_way(ship, done.index) }
+
+    occupant = occupants[depth]
+    prove is_in_column(ship.columns, occupant.index, Footing { ..footing, level: occupant.level })
+    prove has_footing(ship.units, occupant.index, Footing { ..footing, level: occupant.level })
+    @lift(ship, occupant.index)
+    depth += 1
   }
+
+  @depths[footing.column] = depth
 }
 
-fn Unit.stays_after(self, call: Int) -> Bool { not (@off_at is some(off) and off <= call) }
+fn Search.lift_piece(edit self, ship: Ship, piece: Text) {
+  proved require @is_sound(ship) and any index in @lifted { is_in_piece(ship.units, index, piece) }
+  claim @is_sound(ship) and @extends(old self) and @has_lifted_piece(ship, piece)
 
-fn Unit.must_move(self, call: Size, lifted: Footing) -> Bool {
-  @stays_after(call) and @footings.any(footing => lifted.lifts(footing))
+  if @lifted_pieces.has(piece) { return }
+  parts = ship.pieces[piece]
+  for at, index in parts {
+    invariant @is_sound(ship) and @extends(old self)
+    invariant every done in parts[..at] { @is_out_of_the_way(ship, done) }
+
+    @lift(ship, index)
+  }
+
+  @lifted_pieces.add(piece)
 }
 
-fn Footing.lifts(self, other: Footing) -> Bool {
-  @group == other.group and (@group is :piece(_) or @level < other.level)
+// Makes a unit a restow, unless it's one already, or comes off at this call or before.
+fn Search.lift(edit self, ship: Ship, index: Size) {
+  proved require @is_sound(ship) and index < ship.units.size
+  proved require any cause in @lifted { ship.units[cause].lifts(ship.units[index]) }
+  claim @is_sound(ship) and @extends(old self) and @is_out_of_the_way(ship, index)
+
+  if ship.units[index].stays_after(@call) and not @restows.has(index) {
+    @restows.add(index)
+    @lifted.push(index)
+  }
 }
