@@ -47,9 +47,10 @@ fn rows_for(listed: [Container]) -> List<List<Text>> {
   ordered.map(container => row(container))
 }
 
-// Containers with no readable position come last.
-pub fn list_order(container: Container) -> (Bool, Text) {
-  (container.cell is none, container.cell?.code() else "")
+// The list and the restows go by position. Containers with no readable position come last.
+pub fn list_order(container: Container) -> Int {
+  cell = container.cell else return Int.max_value()
+  cell.bay * 10_000 + cell.row * 100 + cell.tier
 }
 
 fn row(container: Container) -> List<Text> {

@@ -1,12 +1,11 @@
 // Puts together what the planner reads: each plan's paragraphs, and then the findings.
 import ./baplie { Heading }
 import ./closing { prints }
-import ./containers { Container }
 import ./diagrams
 import ./display { or_dash }
 import ./listing
+import ./port_calls
 import ./proofs/joining { joined_contains_each }
-import ./restows
 import ./rotation { Rotation }
 import ./validation { validate, validate_with }
 
@@ -60,7 +59,9 @@ pub fn build(input: [u8], extras: Extras = Extras {}) -> Report {
     paragraphs.append(diagrams.draw(plan.containers))
     if not plan.containers.is_empty() { paragraphs.push(listing.list(plan.containers)) }
     paragraphs.push(listing.totals(plan))
-    if extras.rotation is some(rotation) { paragraphs.push(port_calls(plan.containers, rotation)) }
+    if extras.rotation is some(rotation) {
+      paragraphs.push(port_calls.lay_out(plan.containers, rotation))
+    }
   }
 
   // The findings come last, so that they're still on the screen after a long plan.
@@ -73,28 +74,4 @@ fn title(heading: Heading) -> Text {
   ship = "{or_dash(heading.vessel)}, voyage {or_dash(heading.voyage)}"
   leg = "{or_dash(heading.departure_port)} to {or_dash(heading.next_port)}"
   display.safe("Message {or_dash(heading.reference else "")}: vessel {ship}, from {leg}")
-}
-
-fn port_calls(listed: [Container], rotation: Rotation) -> Text {
-  ordered = listed.sorted_by(container => listing.list_order(container))
-  voyage = restows.follow(ordered, rotation)
-  var lines = List<Text>()
-  for call in voyage.calls {
-    counts = "{call.units_off.with_noun("unit")} off, {call.restows.size.with_noun("restow")}"
-    lines.push("{display.safe(call.port_code)}: {counts}")
-    for index in call.restows { lines.push(restow_line(ordered[index])) }
-  }
-
-  lines.push("Staying aboard: {voyage.units_staying.with_noun("unit")}")
-  for label, count in rotation.staying_by_port(listed) {
-    lines.push("  {count.with_noun("unit")} for {display.safe(label)}")
-  }
-
-  lines.join("\n")
-}
-
-fn restow_line(container: Container) -> Text {
-  cell = container.cell else panic("a restow has a position")
-  line = "  {cell.code()} {container.name()} for {or_dash(container.discharge_port)}"
-  display.safe_as_listed(line).trim_end()
 }

@@ -8,7 +8,9 @@ part specs/restows, proofs/restows
 
 // `restows` has indexes of containers, in rising order.
 pub data Call { port_code: Text, units_off: Int, restows: List<Size> }
-pub data Voyage { calls: List<Call>, units_staying: Int }
+
+// `staying` counts the units that no call takes off, by their ports.
+pub data Voyage { calls: List<Call>, staying: Map<Text, Int> }
 
 pub fn follow(containers: [Container], rotation: Rotation) -> Voyage {
   spec off_at = containers.map(container => rotation.first_call_at(container.discharge_port))
@@ -19,8 +21,9 @@ pub fn follow(containers: [Container], rotation: Rotation) -> Voyage {
     call.port_code == rotation.ports[at] and call.units_off == off_at.count(off => off == at)
   }
 
-  claim result.units_staying == off_at.count(off => off is none)
-  claim result.calls.sum(call => call.units_off) + result.units_staying == containers.size
+  claim result.staying == rotation.staying_by_port(containers)
+  claim result.staying.values().sum() == off_at.count(off => off is none)
+  claim result.calls.sum(call => call.units_off) + result.staying.values().sum() == containers.size
 
   claim every at, call in result.calls {
     are_enough(containers, off_at, at, call.restows)
@@ -55,18 +58,7 @@ pub fn follow(containers: [Container], rotation: Rotation) -> Voyage {
     calls.push(Call { port_code, units_off, restows })
   }
 
-  Voyage { calls, units_staying: units.count(unit => unit.off_at is none) }
-}
-
-// The report follows the units in the list's order, but counts their ports in the order sent.
-pub proof fn staying_counts_add_up(sent: [Container], ordered: [Container], rotation: Rotation) {
-  require is_permutation(sent, ordered)
-
-  claim if follow(ordered, rotation) returns voyage {
-    if rotation.staying_by_port(sent) returns counts {
-      counts.values().sum() == voyage.units_staying
-    }
-  }
+  Voyage { calls, staying: rotation.staying_by_port(containers) }
 }
 
 // One odd bay and row, through both the hold and the deck.
