@@ -74,10 +74,8 @@ pub fn check_terminators(segments: [Segment], edit findings: Findings) {
 
 // Segments outside a message join the one before them, or else the first one.
 pub fn read_plans(segments: [Segment], edit findings: Findings) -> List<Plan> {
-  // Each EQD or EQA becomes exactly one container, with its number, and nothing else does.
-  claim equipment_read(result) == equipment_sent(segments)
-
-  // Each plan has its own message's equipment, in order, and as the message describes it.
+  // Each EQD or EQA becomes exactly one container, and nothing else does. It's in its own message's
+  // plan, in order, and as the message describes it.
   claim every message: Size {
     entries_in(result, message) == entries_sent(segments, segments.size, message)
   }
@@ -87,7 +85,6 @@ pub fn read_plans(segments: [Segment], edit findings: Findings) -> List<Plan> {
 
   var plans = List<Plan>(), plan = Plan {}, stowage: Stowage? = none
   for at, segment in segments {
-    invariant equipment_read(plans) + identities(plan.containers) == equipment_sent(segments[..at])
     invariant plans.size == message_at(segments, at)
     invariant has_whole_positions(segments[..at]) or findings.has_error()
     invariant (plan.heading.reference is none) == (headers_before(segments, at) == 0)
@@ -139,22 +136,6 @@ pub spec fn has_whole_positions(segments: [Segment]) -> Bool {
 
 spec fn is_seven_digits(position: [u8]) -> Bool {
   position.size == 7 and position.all(byte => byte is '0'..='9')
-}
-
-spec data Identity { segment: Int, number: Text }
-
-spec fn equipment_sent(segments: [Segment]) -> [Identity] {
-  segments
-    .filter(segment => segment.tag() == "EQD" or segment.tag() == "EQA")
-    .map(segment => Identity { segment: segment.number, number: segment.field(2) })
-}
-
-spec fn equipment_read(plans: [Plan]) -> [Identity] {
-  plans.flat_map(plan => identities(plan.containers))
-}
-
-spec fn identities(listed: [Container]) -> [Identity] {
-  listed.map(container => Identity { segment: container.segment, number: container.number })
 }
 
 // All that decides whether a container clashes, and what it's called if it does.

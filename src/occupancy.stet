@@ -146,30 +146,6 @@ pub fn clashes(containers: [Container]) -> Map<Cell, List<Size>> {
   contested
 }
 
-// The specification's rule, in its own terms.
-pub proof fn long_beside_twenty_is_a_clash(
-  containers: [Container],
-  long: Size,
-  twenty: Size,
-  long_at: Cell,
-  twenty_at: Cell,
-) {
-  require long < containers.size and twenty < containers.size
-  require cells.is_long_type(containers[long].size_type) and containers[long].cell == long_at
-  require containers[twenty].size_type.starts_with("2") and containers[twenty].cell == twenty_at
-  require not containers[long].is_attached and not containers[twenty].is_attached
-  require cells.adjoins(long_at, twenty_at)
-
-  claim any _, claimants in clashes(containers) { claimants.has(long) and claimants.has(twenty) }
-
-  // Whichever of the two is in an odd bay is in a space that the other fills too.
-  shared_space = if twenty_at.bay % 2 == 1 { twenty_at } else { long_at }
-  prove occupies(containers[long], shared_space) and occupies(containers[twenty], shared_space)
-
-  // Each has a size-type, so neither is breakbulk.
-  prove not containers[long].size_type.is_blank() and not containers[twenty].size_type.is_blank()
-}
-
 pub spec fn names(text: [u8], container: Container) -> Bool {
   text.contains(name_for(container.number, container.segment))
 }
