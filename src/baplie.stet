@@ -58,22 +58,6 @@ table role_of(tag: Str, qualifier: Str) -> Role {
 
 fn role(segment: Segment) -> Role { role_of(segment.tag(), segment.field(1)) }
 
-// With no terminator before it, a container's tag ends an element of another segment, and its kind
-// is the next element.
-pub fn check_terminators(segments: [Segment], edit findings: Findings) {
-  claim findings.extends(old findings)
-
-  for segment in segments {
-    for at in 1..segment.elements.size - 1 {
-      if segment.elements[at + 1] is not ["CN"] { continue }
-      ending = segment.elements[at].last()?.last_bytes(3)
-      if ending is some(tag) and tag is "EQD" | "EQA" {
-        findings.error(segment.number, "a terminator seems to be missing before {tag}")
-      }
-    }
-  }
-}
-
 // Segments outside a message join the one before them, or else the first one.
 pub fn read_plans(segments: [Segment], edit findings: Findings) -> List<Plan> {
   // Each EQD or EQA becomes exactly one container, and nothing else does. It's in its own message's

@@ -6,6 +6,7 @@ import ./envelope
 import ./findings { Findings }
 import ./occupancy
 import ./stacks
+import ./terminators
 
 // The input as it was read, and all that's wrong with it. Only claims need the segments, and
 // keeping them while the report is laid out would take half as much memory again.
@@ -36,7 +37,7 @@ pub fn validate(input: [u8]) -> Validated {
 
   var findings = Findings {}
   segments = edifact.split(input, edit findings)
-  baplie.check_terminators(segments, edit findings)
+  terminators.check(segments, edit findings)
   envelope.check(segments, edit findings)
   plans = baplie.read_plans(segments, edit findings)
   for at, plan in plans {
