@@ -1,6 +1,7 @@
 // Reads BAPLIE 2.2 segments into stowage plans. A broken envelope doesn't stop it.
 import ./cells { Cell }
-import ./containers { Container, as_code, code_for }
+import ./codes { as_code, as_kind }
+import ./containers { Container }
 import ./edifact { Segment }
 import ./findings { Findings }
 import ./weights
@@ -177,7 +178,7 @@ fn read_equipment(segment: Segment, edit stowage: Stowage?, edit findings: Findi
   var container = Container {
     segment: segment.number,
     number: segment.field(2),
-    kind: read_kind(segment.field(1)),
+    kind: as_kind(segment.field(1)),
     is_attached: segment.tag() == "EQA",
     size_type: as_code(segment.field(3)),
   }
@@ -195,12 +196,6 @@ fn read_equipment(segment: Segment, edit stowage: Stowage?, edit findings: Findi
   }
 
   container
-}
-
-fn read_kind(written: Str) -> Text {
-  claim result.bytes == kind_for(written)
-
-  if written.is_blank() { "CN" } else { as_code(written) }
 }
 
 fn unread_label(segment: Segment) -> Text {

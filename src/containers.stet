@@ -1,8 +1,7 @@
 // A container as the message describes it, and the checks on that description.
 import ./cells { Cell, Length }
+import ./codes { as_code, breakbulk_kind, container_kind }
 import ./findings { Findings }
-
-part proofs/containers
 
 const min_likely_kilograms = 1000
 const max_likely_kilograms = 60_000
@@ -11,7 +10,7 @@ const max_likely_kilograms = 60_000
 pub data Container {
   segment: Int,
   number: Text,
-  kind: Text = "CN",          // CN for a container, BB for breakbulk, CH for a chassis, and so on
+  kind: Text = container_kind,
   is_attached: Bool = false,  // from EQA, as for a flat rack that's bundled on another
   size_type: Text = "",
   position: Text = "",  // as it was written
@@ -21,18 +20,6 @@ pub data Container {
   discharge_port: Text = "",
 }
 
-// Plain spaces and the case of a to z mean nothing in a kind, a size-type or a number.
-pub spec fn code_for(written: [u8]) -> [u8] {
-  written.filter(byte => byte != ' ').map(byte => byte.upper_ascii())
-}
-
-pub fn as_code(written: Str) -> Text {
-  claim result.bytes == code_for(written)
-
-  proof spaces_are_dropped(written)
-  written.replace(" ", "").upper_ascii()
-}
-
 pub fn Container.length(self) -> Length {
   // The claims about clashes rely on this.
   claim result.is_long == cells.is_long_type(@size_type)
@@ -40,12 +27,15 @@ pub fn Container.length(self) -> Length {
   Length.from_size_type(@size_type)
 }
 
+// It's a shipping container, and not breakbulk, a chassis or other equipment.
+pub fn Container.is_container(self) -> Bool { @kind == container_kind }
+
 // Cargo that has no box of its own.
-pub fn Container.is_breakbulk(self) -> Bool { @kind == "BB" and @size_type.is_blank() }
+pub fn Container.is_breakbulk(self) -> Bool { @kind == breakbulk_kind and @size_type.is_blank() }
 
 // The third character of a size-type is the type. 6 is the old code for P, a platform.
 pub fn Container.is_flat_rack(self) -> Bool {
-  @kind == "CN" and @size_type.char_list().get(2) is some('P' | '6')
+  @is_container() and @size_type.char_list().get(2) is some('P' | '6')
 }
 
 pub spec fn name_for(number: Text, segment: Int) -> [u8] {
@@ -72,7 +62,7 @@ pub fn check(containers: [Container], edit findings: Findings) {
 
     // Other equipment has free-form references, and breakbulk repeats its own in each cell it
     // takes.
-    if container.kind != "CN" { continue }
+    if not container.is_container() { continue }
 
     (segment, number) = (container.segment, as_code(container.number))
     if number.is_blank() {
@@ -109,7 +99,7 @@ fn Container.check_length(self, edit findings: Findings) {
 
 fn Container.check_weight(self, edit findings: Findings) {
   kilograms = @kilograms else return
-  if @kind == "CN" and not (min_likely_kilograms <= kilograms <= max_likely_kilograms) {
+  if @is_container() and not (min_likely_kilograms <= kilograms <= max_likely_kilograms) {
     findings.warning(
       @segment,
       "{@name()} weighs {kilograms.with_commas()} kg, which is unlikely for a container",

@@ -55,7 +55,7 @@ pub fn list_order(container: Container) -> Int {
 
 fn row(container: Container) -> List<Text> {
   var notes = List<Text>()
-  if container.kind != "CN" { notes.push("kind {container.kind}") }
+  if not container.is_container() { notes.push("kind {container.kind}") }
   if container.is_attached { notes.push("attached") }
   if container.cell is none { notes.push("NOT PLACED") }
 

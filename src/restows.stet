@@ -1,6 +1,7 @@
 // Follows a plan through a rotation, to find what has to be lifted out of the way at each call.
 import ./cells { Bay, Cell, Row }
-import ./containers { Container, as_code, code_for }
+import ./codes { as_code, code_for }
+import ./containers { Container }
 import ./occupancy
 import ./rotation { Rotation }
 

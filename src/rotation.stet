@@ -1,5 +1,5 @@
 // The ports that the ship calls at, and which call each unit comes off at.
-import unicode
+import ./codes { as_port_code }
 import ./containers { Container }
 import ./display { or_dash }
 
@@ -8,18 +8,18 @@ pub type Rotation { pub readonly ports: List<Text> }
 
 // Reads a list such as GBFXT,SGSIN. Returns none if a port is empty.
 pub fn Rotation.parse(text: Str) -> Rotation? {
-  ports = text.split(',').map(written => port_code(written))
+  ports = text.split(',').map(written => as_port_code(written))
   if ports.any(code => code.is_blank()) { none } else { Rotation { ports } }
 }
 
 // Calls count from 0. No port is blank, so a missing one is never called at.
 pub fn Rotation.first_call_at(self, written: Str) -> Size? {
-  claim (result is none) == not @ports.has(port_code(written))
+  claim (result is none) == not @ports.has(as_port_code(written))
   claim if result is some(call) {
-    @ports.get(call) == port_code(written) and not @ports[..call].has(port_code(written))
+    @ports.get(call) == as_port_code(written) and not @ports[..call].has(as_port_code(written))
   }
 
-  @ports.find(port_code(written))
+  @ports.find(as_port_code(written))
 }
 
 // Counts the units that no call takes off, by their ports, in the order that those first appear.
@@ -54,6 +54,4 @@ spec fn Rotation.staying_for(self, label: Text, containers: [Container]) -> Int 
   )
 }
 
-fn port_label(written: Str) -> Text { or_dash(port_code(written)) }
-
-fn port_code(written: Str) -> Text { unicode.upper(written.replace(" ", "")) }
+fn port_label(written: Str) -> Text { or_dash(as_port_code(written)) }

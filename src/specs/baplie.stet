@@ -1,6 +1,8 @@
 // What the claims on `read_plans` mean, in terms of the segments that were sent.
 part of baplie
 
+import ../codes { code_for, kind_for }
+
 // Every LOC+147 gives seven digits, whether or not anything is stowed there.
 pub spec fn has_whole_positions(segments: [Segment]) -> Bool {
   every segment in segments {
@@ -61,10 +63,6 @@ pub spec fn entry_at(segments: [Segment], at: Int) -> Entry {
     position,
     cell: cell_at(position),
   }
-}
-
-spec fn kind_for(written: Str) -> [u8] {
-  if written.is_blank() { "CN".bytes } else { code_for(written) }
 }
 
 // Messages count from 0.

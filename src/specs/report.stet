@@ -2,7 +2,7 @@
 part of report
 
 import ../cells { Cell }
-import ../containers { code_for }
+import ../codes { code_for }
 import ../edifact { Segment }
 import ../findings { is_printable }
 

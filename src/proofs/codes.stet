@@ -1,5 +1,5 @@
 // What `replace` does to a code's spaces.
-part of containers
+part of codes
 
 proof fn spaces_are_dropped(text: [u8]) {
   decreases text.size
