@@ -1,5 +1,5 @@
 // These tests run the real main on a simulated machine.
-import server/scenarios { CommandResult, run_command, start_command, write_file }
+import server/scenarios { CommandResult, read_file, run_command, start_command, write_file }
 import ./samples { message, stow }
 
 const valid: Str = embed "../examples/valid.edi"
@@ -58,6 +58,28 @@ test "a reader that goes away doesn't change the verdict" with scenarios {
     process = start_command("clash.edi")
     process.close_output()
     expect process.wait_for_exit(1m) == 1
+  })
+}
+
+const readme: Str = embed "../README.md"
+const examples = embed "../examples/"
+
+// An example is an indented command, and then what it prints, with ... for lines that are left out.
+test "each example in README.md prints what it shows" with scenarios {
+  shown = readme.split_text("\n    $ tmp/main ").list()[1..]
+  expect shown.size == 5
+  with_tool(() => {
+    for (name, contents) in examples { write_file("examples/{name}", contents) }
+    for example in shown {
+      lines = example.lines()
+      end = lines[1..].find_where(line => line != "" and not line.starts_with("    "))
+        else panic("text follows each example")
+      (arguments, redirected) = lines[0].cut('<')
+      input = redirected.map(path => read_file(path.trim()) else panic("it's in examples/"))
+      printed = run_command(arguments, input: input else "").stdout
+      sample = lines[1..end].map(line => "{line.trim_prefix("    ")}\n").join("")
+      for excerpt in sample.split_text("...\n") { expect printed.contains(excerpt) }
+    }
   })
 }
 
