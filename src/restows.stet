@@ -229,10 +229,6 @@ fn Search.new(ship: Ship, call: Size) -> Search {
 
   var lifted = List<Size>()
   for index, unit in ship.units {
-    invariant every other: Size {
-      lifted.has(other) == (other < index and ship.units[other].off_at == call)
-    }
-
     if unit.off_at == call { lifted.push(index) }
   }
 
@@ -264,10 +260,11 @@ fn Search.lift_above(edit self, ship: Ship, footing: Footing) {
   var depth = @depths.get(footing.column) else 0
   while depth < occupants.size and occupants[depth].level > footing.level {
     invariant @is_sound(ship) and @extends(old self)
-    invariant depth <= occupants.size
     invariant every done in occupants[..depth] { @is_out_of_the_way(ship, done.index) }
 
     occupant = occupants[depth]
+
+    // The occupant is a real unit with a footing in this column, so the lifted one lifts it.
     prove is_in_column(ship.columns, occupant.index, Footing { ..footing, level: occupant.level })
     prove has_footing(ship.units, occupant.index, Footing { ..footing, level: occupant.level })
     @lift(ship, occupant.index)

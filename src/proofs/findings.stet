@@ -46,10 +46,11 @@ proof fn piece_survives(text: [u8], safe: [u8], piece: [u8]) {
     prove text == before + (piece + after)
     printable_chars(piece)
 
-    // `safe` has the same run in the same place, and encoding that gives the piece back.
     chars = utf8_chars(safe)
     start = utf8_chars(before).size
     end = start + utf8_chars(piece).size
+
+    // `safe` has the same run in the same place, and encoding that gives the piece back.
     prove chars[start..end] == utf8_chars(piece)
     encoding_joins(chars[..start] + utf8_chars(piece), chars[end..])
     utf8_round_trips_text(safe)
